@@ -1,0 +1,1 @@
+# files: legacy/cutting_room.py

@@ -1,0 +1,55 @@
+// Calls the factory's older Python module, legacy/cutting_room.py, and checks what comes back.
+// factory.py answers the port.
+import glue
+
+pub type Pieces = Int where it >= 0
+
+// A row for each color, and in it a cell for each size.
+pub type Table = List<List<Pieces>>
+
+pub type Percent = Decimal(2) where it >= 0
+
+// With the allowance, a cell has more pieces than an Int can count.
+pub data TooManyPieces {}
+
+pub port Factory {
+  breakdown(quantities: [Pieces], ratios: [Int]) readonly -> Table fails glue.LibraryError
+
+  with_allowance(pieces: Table, percent: Percent) readonly -> Table
+    fails glue.LibraryError | TooManyPieces
+}
+
+pub table WrongAnswer | message: Str {
+  wrong_shape         | "its table doesn't have one cell for each color and size"
+  cut_short           | "its allowance takes pieces away"
+}
+
+pub fn has_shape(cells: [List<Pieces>], row_count: Int, column_count: Int) -> Bool {
+  cells.size == row_count and cells.all(row => row.size == column_count)
+}
+
+// Whether `cut` has the same cells as `pieces`, with at least as many in each.
+pub fn covers(cut: [List<Pieces>], pieces: [List<Pieces>]) -> Bool {
+  cut.size == pieces.size and every color, row in pieces {
+    cut[color].size == row.size and every size, needed in row { cut[color][size] >= needed }
+  }
+}
+
+// Returns the table that the old rounding gives, which takes each cell by itself.
+pub fn old_table(quantities: [Pieces], ratios: [Int]) -> Table {
+  claim if succeeds { has_shape(result, quantities.size, ratios.size) }
+
+  cells = Factory.breakdown(quantities, ratios)
+  if not has_shape(cells, quantities.size, ratios.size) { fail WrongAnswer.wrong_shape }
+  cells
+}
+
+// Returns how many to cut for each cell, with the factory's allowance for spoilage.
+pub fn cutting_table(pieces: Table, allowance: Percent) -> Table {
+  claim if succeeds { covers(result, pieces) }
+
+  cut = Factory.with_allowance(pieces, allowance)
+  if cut.map(row => row.size) != pieces.map(row => row.size) { fail WrongAnswer.wrong_shape }
+  if not covers(cut, pieces) { fail WrongAnswer.cut_short }
+  cut
+}
