@@ -13,7 +13,7 @@ pub type Percent = Decimal(2) where it >= 0
 pub data TooManyPieces {}
 
 pub port Factory {
-  breakdown(quantities: [Pieces], ratios: [Int]) readonly -> Table fails glue.LibraryError
+  breakdown(quantities: [Pieces], ratios: [Pieces]) readonly -> Table fails glue.LibraryError
 
   with_allowance(pieces: Table, percent: Percent) readonly -> Table
     fails glue.LibraryError | TooManyPieces
@@ -36,7 +36,7 @@ pub fn covers(cut: [List<Pieces>], pieces: [List<Pieces>]) -> Bool {
 }
 
 // Returns the table that the old rounding gives, which takes each cell by itself.
-pub fn old_table(quantities: [Pieces], ratios: [Int]) -> Table {
+pub fn old_table(quantities: [Pieces], ratios: [Pieces]) -> Table {
   claim if succeeds { has_shape(result, quantities.size, ratios.size) }
 
   cells = Factory.breakdown(quantities, ratios)

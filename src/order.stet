@@ -1,0 +1,83 @@
+// A buyer's order, and how it's read from CSV.
+import csv
+import unicode
+import ./factory { Pieces }
+
+pub type Order {
+  pub readonly colors: List<Text>,
+  pub readonly quantities: List<Pieces>,
+  pub readonly total_pieces: Pieces,
+  pub readonly sizes: List<Text>,
+  pub readonly ratios: List<Pieces>,  // A ratio of 1:2:1 is 1, 2 and 1 of every 4 pieces.
+  pub readonly ratio_total: Pieces,
+}
+  claim @colors.size == @quantities.size and @total_pieces == @quantities.sum()
+  claim @sizes.size == @ratios.size and @ratio_total == @ratios.sum() and @ratio_total > 0
+
+pub table Problem | message: Str {
+  wrong_header    | "the first line has to be kind,name,amount"
+  unknown_kind    | "the kind has to be color or size"
+  blank_name      | "the name is blank"
+  repeated_name   | "this name is already in the order"
+  bad_amount      | "the amount has to be a whole number, 0 or more, in plain digits"
+  too_large       | "the amounts add up to more than can be counted"
+  no_colors       | "the order has no colors"
+  no_ratio        | "the order needs a size whose amount is more than 0"
+}
+
+pub data InvalidOrder { line: Int?, problem: Problem }
+
+type Kind = color | size
+
+// The lines of one kind that have been read so far.
+type Tally {
+  names: List<Text> = [],
+  name_keys: Set<Text> = Set(),
+  amounts: List<Pieces> = [],
+  total: Pieces = 0,
+}
+  claim @names.size == @amounts.size and @total == @amounts.sum()
+
+fn Tally.add(edit self, name: Str, digits: Str) {
+  if name.is_empty() { fail Problem.blank_name }
+  if digits.is_empty() or not digits.bytes.all(byte => byte.is_digit()) { fail Problem.bad_amount }
+  amount = digits.to_int() else fail Problem.too_large
+  total = @total.checked_add(amount) else fail Problem.too_large
+  if not @name_keys.add(unicode.name_key(name)) { fail Problem.repeated_name }
+
+  @names.push(name)
+  @amounts.push(amount)
+  @total = total
+}
+
+// Reads rows such as "color,Navy,100" and "size,M,2", below the header "kind,name,amount".
+pub fn Order.parse(text: Str) -> Order {
+  var reader = csv.named_reader(text, ',')
+  if reader.names.map(name => unicode.name_key(name)) != ["kind", "name", "amount"] {
+    fail InvalidOrder { line: none, problem: :wrong_header }
+  }
+
+  var colors = Tally {}, sizes = Tally {}
+  while reader.next() {
+    line = reader.line
+    cells = reader.row.map(cell => copy unicode.trim(cell))
+    if cells.all(cell => cell.is_empty()) { continue }  // A spreadsheet saves a blank row as ",,".
+
+    [kind_name, name, digits] = cells else panic("the reader refuses a row unlike the header")
+    kind = Kind.from_name(kind_name.lower_ascii())
+      else fail InvalidOrder { line, problem: :unknown_kind }
+    edit tally = if kind is :color { colors } else { sizes }
+    tally.add(name, digits) catch problem { fail InvalidOrder { line, problem } }
+  }
+
+  if colors.names.is_empty() { fail InvalidOrder { line: none, problem: :no_colors } }
+  if sizes.total == 0 { fail InvalidOrder { line: none, problem: :no_ratio } }
+  Order {
+    colors: colors.names,
+    quantities: colors.amounts,
+    total_pieces: colors.total,
+    sizes: sizes.names,
+    ratios: sizes.amounts,
+    ratio_total: sizes.total,
+  }
+}
