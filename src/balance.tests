@@ -1,0 +1,148 @@
+import random
+import ./factory { Pieces, old_table }
+import ./helpers { order_of }
+
+fn rebalanced(quantities: [Int], ratios: [Int]) -> Table {
+  order = order_of(quantities, ratios)
+  rebalance(order, old_table(order.quantities, order.ratios))
+}
+
+test "a balanced old table is kept, even where another would be closer to the shares" {
+  expect rebalanced([120, 10], [1, 2, 2, 1]) == [[20, 40, 40, 20], [2, 3, 3, 2]]
+  expect rebalance(order_of([1], [1, 9]), [[1, 0]]) == [[1, 0]]
+}
+
+// The shares are 0.25, 0.4 and 0.35, and then 1.75, 0.7 and 0.55.
+test "the cell that changes is the one that ends up closest to its share" {
+  expect rebalanced([1], [5, 8, 7]) == [[0, 1, 0]]
+  expect rebalanced([3], [35, 14, 11]) == [[2, 1, 0]]
+}
+
+// Each color's old row is 2 and 1, so the sizes get 10 and 5 where their shares are 9 and 6.
+test "pieces shift between sizes even if every color adds up" {
+  expect rebalanced([3, 3, 3, 3, 3], [3, 2]).sorted() == [[1, 2], [2, 1], [2, 1], [2, 1], [2, 1]]
+}
+
+test "a color or a size with nothing ordered gets nothing" {
+  expect rebalanced([0, 1], [0, 3, 2, 2]) == [[0, 0, 0, 0], [0, 1, 0, 0]]
+  expect rebalanced([0], [1, 1]) == [[0, 0]]
+}
+
+test "the largest numbers balance" {
+  most = Int.max_value()
+  expect rebalanced([most], [1, 1])[0].sorted() == [most / 2, most / 2 + 1]
+  for quantities in [[most - 5, 5], [most / 2, most / 2]] {
+    ratios = [most / 3, most / 3, most / 3]
+    expect model_balances(quantities, ratios, rebalanced(quantities, ratios))
+  }
+}
+
+// The model is written from SPEC.md, and calls none of the program's code.
+
+fn model_roundings(pieces: Int, ratios: [Int], size: Int) -> List<Int> {
+  down = pieces.mul_div(ratios[size], ratios.sum(), :floor) else panic("a share fits")
+  up = pieces.mul_div(ratios[size], ratios.sum(), :ceiling) else panic("a share fits")
+  if down == up { [down] } else { [down, up] }
+}
+
+fn model_balances(quantities: [Int], ratios: [Int], cells: Table) -> Bool {
+  if cells.map(row => row.sum()) != quantities { return false }
+  for size in 0..ratios.size {
+    total = cells.sum(row => row[size])
+    if not model_roundings(quantities.sum(), ratios, size).has(total) { return false }
+    for color, row in cells {
+      if not model_roundings(quantities[color], ratios, size).has(row[size]) { return false }
+    }
+  }
+
+  true
+}
+
+// Lists every way to round one color's cells that adds up to its quantity.
+fn model_rows(quantity: Int, ratios: [Int]) -> List<List<Pieces>> {
+  var rows: List<List<Pieces>> = [[]]
+  for size in 0..ratios.size {
+    choices = model_roundings(quantity, ratios, size)
+    rows = rows.flat_map(row => choices.map(cell => row + [Pieces(cell)]))
+  }
+
+  rows.filter(row => row.sum() == quantity)
+}
+
+fn model_tables(quantities: [Int], ratios: [Int]) -> List<Table> {
+  var tables: List<Table> = [[]]
+  for quantity in quantities {
+    rows = model_rows(quantity, ratios)
+    tables = tables.flat_map(cells => rows.map(row => cells + [row]))
+  }
+
+  tables.filter(cells => model_balances(quantities, ratios, cells))
+}
+
+// Returns the pieces that are added or removed, and then the changed cells' distance from their
+// shares in thousandths of a piece.
+fn model_cost(quantities: [Int], ratios: [Int], old_cells: Table, cells: Table) -> (Int, Int) {
+  var moved = 0, distance = 0
+  for color, row in cells {
+    for size, cell in row {
+      if cell == old_cells[color][size] { continue }
+      moved += (cell - old_cells[color][size]).abs()
+      distance += (cell * ratios.sum() - quantities[color] * ratios[size]).abs() * 1000
+        / ratios.sum()
+    }
+  }
+
+  (moved, distance)
+}
+
+fn expect_best_table(quantities: [Int], ratios: [Int]) {
+  order = order_of(quantities, ratios)
+  old_cells = old_table(order.quantities, order.ratios)
+  cells = rebalance(order, old_cells)
+  tables = model_tables(quantities, ratios)
+  expect tables.has(cells)
+  expect model_cost(quantities, ratios, old_cells, cells)
+    == tables.map(other => model_cost(quantities, ratios, old_cells, other)).min()
+}
+
+test "every small order gets the best of its balanced tables" {
+  ratios = [each(0..4), each(0..4), each(1..4)]
+  for first in 0..6 {
+    for second in 0..=first {
+      for third in 0..=second { expect_best_table([second, first, third], ratios) }
+    }
+  }
+}
+
+fn random_numbers(edit rng: random.Rng, count: Int, below: Int) -> List<Int> {
+  List.filled_by(count, _ => rng.below(below))
+}
+
+test "a random order gets the best of its balanced tables" (seed: u64) {
+  var rng = random.new(seed)
+  quantities = random_numbers(edit rng, 4, below: 200)
+  expect_best_table(quantities, random_numbers(edit rng, 3, below: 12) + [1 + rng.below(12)])
+}
+
+// The factory may change its module, so nothing depends on how the old table was rounded.
+test "any old table is mended by moving the fewest pieces" (seed: u64) {
+  var rng = random.new(seed)
+  quantities = random_numbers(edit rng, 3, below: 12)
+  ratios = random_numbers(edit rng, 3, below: 4) + [1]
+  old_cells = quantities.map(_ => ratios.map(_ => Pieces(rng.below(5))))
+  cells = rebalance(order_of(quantities, ratios), old_cells)
+  tables = model_tables(quantities, ratios)
+  expect tables.has(cells)
+  expect model_cost(quantities, ratios, old_cells, cells).0
+    == tables.map(other => model_cost(quantities, ratios, old_cells, other).0).min()
+}
+
+test "a larger order balances" (seed: u64) {
+  var rng = random.new(seed)
+  color_count = 1 + rng.below(40)
+  size_count = rng.below(20)
+  largest = [3, 30, 100_000][rng.below(3)]
+  quantities = random_numbers(edit rng, color_count, below: largest)
+  ratios = random_numbers(edit rng, size_count, below: largest) + [1]
+  expect model_balances(quantities, ratios, rebalanced(quantities, ratios))
+}
