@@ -1,11 +1,12 @@
 // breakdown [--allowance PERCENT] [ORDER]
 //
-// Reads an order, and prints the factory's cutting quantities for it.
+// Reads an order, and prints its balanced table and the surpluses and shortages of the old one.
 import cli
 import csv
 import glue
 import io
 import system
+import ./comparison { Comparison }
 import ./factory { Percent }
 import ./order { InvalidOrder, Order }
 import ./report
@@ -45,8 +46,8 @@ fn read_order(file: cli.File?) -> Order {
   }
 }
 
-fn cutting_table(order: Order, allowance: Percent) -> factory.Table {
-  factory.cutting_table(factory.old_table(order.quantities, order.ratios), allowance) catch e {
+fn compare(order: Order, allowance: Percent) -> Comparison {
+  Comparison.of(order, allowance) catch e {
     fail match e {
       factory.TooManyPieces(_) => Failure {
         cause: :invalid_order,
@@ -64,7 +65,7 @@ fn old_module_failure(reason: Str) -> Failure {
 
 fn run(options: Options) {
   order = read_order(options.file)
-  text = report.grid(order, cutting_table(order, options.allowance))
+  text = report.text(compare(order, options.allowance))
   io.write_stdout(text) catch e {
     fail Failure { cause: :output_lost, message: "the output is incomplete: {e}" }
   }

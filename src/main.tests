@@ -1,14 +1,8 @@
 // These tests run the real main, and the real Python, on a simulated machine.
-import server/scenarios { CommandResult, run_command, write_file }
+import server/scenarios { CommandResult, run_command, start_command, write_file }
+import ./factory { Factory }
 
-const shirts = """
-  kind,name,amount
-  color,Navy,100
-  color,White,50
-  size,S,1
-  size,M,1
-  size,L,1
-  """
+const shirts: [u8] = embed "../examples/shirts.csv"
 
 fn with_tool(scene: fn()) {
   scenarios.run(main, autostart: false, files: [("shirts.csv", shirts)], scene)
@@ -18,12 +12,40 @@ fn refusal(exit_code: u8, message: Str) -> CommandResult {
   CommandResult { exit_code, stderr: "breakdown: {message}\n" }
 }
 
-test "an order's cutting quantities are printed" with scenarios {
+// Navy's old cells add up to 499 and White's to 249. In both, S is the closest to a half.
+test "the new table is printed, with the old one's surpluses and shortages" with scenarios {
   expected = """
-    Color   S   M   L  Total
-    Navy   34  34  34    102
-    White  18  18  18     54
-    Total  52  52  52    156
+    New table
+    Color   S    M    L   XL  Total
+    Navy   46  136  227   91    500
+    White  22   68  113   45    248
+    Red    12   36   60   24    132
+    Total  80  240  400  160    880
+
+    New cutting quantities, with 3% allowance
+    Color   S    M    L   XL  Total
+    Navy   48  141  234   94    517
+    White  23   71  117   47    258
+    Red    13   38   62   25    138
+    Total  84  250  413  166    913
+
+    Old cutting quantities, with 3% allowance
+    Color   S    M    L   XL  Total
+    Navy   47  141  234   94    516
+    White  24   71  117   47    259
+    Red    13   38   62   25    138
+    Total  84  250  413  166    913
+
+    Surpluses and shortages in the old cut
+    Color  Size  Old  New  Surplus  Shortage
+    Navy   S      47   48                  1
+    White  S      24   23        1
+    Total                        1         1
+
+    Totals that the old table missed, before the allowance
+    Kind   Name   Ordered  Old  Surplus  Shortage
+    Color  Navy       500  499                  1
+    Color  White      248  249        1
 
     """
 
@@ -33,17 +55,39 @@ test "an order's cutting quantities are printed" with scenarios {
   })
 }
 
+test "a balanced old table is said to be kept" with scenarios {
+  expected = """
+    New table
+    Color   S   M  Total
+    Navy   40  80    120
+    Total  40  80    120
+
+    New cutting quantities, with 2.5% allowance
+    Color   S   M  Total
+    Navy   41  82    123
+    Total  41  82    123
+
+    The old table already balances, so it's kept.
+
+    """
+
+  with_tool(() => {
+    expect run_command("-a 2.5", input: "kind,name,amount\ncolor,Navy,120\nsize,S,1\nsize,M,2")
+      == CommandResult { stdout: expected }
+  })
+}
+
 test "a bad order is refused with 1" with scenarios {
   with_tool(() => {
-    expect run_command("", input: "{shirts}\ncolor,navy,5")
-      == refusal(1, "line 7: this name is already in the order")
+    expect run_command("", input: concat([shirts, "color,navy,5"]))
+      == refusal(1, "line 9: this name is already in the order")
     expect run_command("") == refusal(1, "the first line has to be kind,name,amount")
-    expect run_command("", input: "{shirts}\ncolor,Red")
-      == refusal(1, "line 7: a row has a different number of cells than the header")
+    expect run_command("", input: concat([shirts, "color,Green"]))
+      == refusal(1, "line 9: a row has a different number of cells than the header")
     expect run_command("", input: "kind,name,amount\ncolor,Red,{Int.max_value()}\nsize,M,1")
       == refusal(1, "with the allowance, there are more pieces than can be counted")
 
-    write_file("latin.csv", concat([shirts, "\ncolor,Ros", [0xe9], ",5"]))
+    write_file("latin.csv", concat([shirts, "color,Ros", [0xe9], ",5"]))
     expect run_command("latin.csv") == refusal(1, "the order isn't UTF-8")
   })
 }
@@ -55,5 +99,23 @@ test "a bad command line is refused with 2" with scenarios {
       result = run_command("shirts.csv --allowance {allowance}")
       expect result.exit_code == 2 and result.stdout == "" and result.stderr.contains("--allowance")
     }
+  })
+}
+
+test "lost output is reported with 3" with scenarios {
+  with_tool(() => {
+    process = start_command("shirts.csv")
+    process.close_output()
+    expect process.wait_for_exit(1m) == 3
+  })
+}
+
+test "a wrong answer from the factory's module is reported with 4" with scenarios {
+  with_tool(() => {
+    Factory.breakdown.answer_next([[880]])
+    expect run_command("shirts.csv") == refusal(
+      4,
+      "the factory's module failed: its table doesn't have one cell for each color and size",
+    )
   })
 }
