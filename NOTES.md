@@ -18,3 +18,16 @@
 6. Both tables get the factory's own allowance, and no cell is cut short of the pieces it needs.
 7. Every cell whose cutting quantity changes is reported, with the right surplus or shortage, and
    no other cell is.
+
+## Other rules
+- The old module rounds a cell to the nearest piece, and a half goes up.
+- Of the tables that change the fewest cells, the command takes one whose changed cells are closest
+  to their exact shares, in thousandths of a piece. Any tie that's left goes the same way each run.
+- A surplus or a shortage in a cell is the old cutting quantity against the new one. A size's missed
+  total is counted from the nearer of its two right totals.
+- Colors and sizes are shown in the order that they're listed in.
+- A color or a size may have an amount of 0, but an order needs a color, and a size that's above 0.
+- A name can't be blank, or be used for two colors or two sizes, whatever its capitals.
+- Blank rows, spaces around a cell, and capitals in the header or the kind are ignored.
+- An order is refused if its quantities or its ratio add up to 2^63 or more, or if a cell reaches
+  that with its allowance.
