@@ -1,6 +1,6 @@
 // Works out an order the old way and the new way, and compares what would be cut.
 import ./balance
-import ./factory { Percent, Table, covers, has_shape }
+import ./factory { Percent, Table, has_shape }
 import ./order { Order }
 import ./rules { balances, fits }
 
@@ -19,8 +19,14 @@ pub type Comparison {
   claim balances(@order, @new_cells)
   claim fits(@order, @old_cells) and fits(@order, @old_cut) and fits(@order, @new_cut)
   claim if balances(@order, @old_cells) { @new_cells == @old_cells }
-  claim covers(@old_cut, @old_cells) and covers(@new_cut, @new_cells)
+  claim is_never_short(@old_cut, @old_cells) and is_never_short(@new_cut, @new_cells)
   claim lists_differences(@differences, @old_cut, @new_cut)
+
+spec fn is_never_short(cut: Table, cells: Table) -> Bool {
+  every color, row in cells {
+    every size, needed in row { cut[color][size] >= needed }
+  }
+}
 
 // Whether `found` has each cell that differs, once and with the right amount, and no other cell.
 spec fn lists_differences(found: [Difference], old_cut: Table, new_cut: Table) -> Bool {

@@ -29,7 +29,7 @@ pub fn has_shape(cells: [List<Pieces>], row_count: Int, column_count: Int) -> Bo
 }
 
 // Whether `cut` has the same cells as `pieces`, with at least as many in each.
-pub fn covers(cut: [List<Pieces>], pieces: [List<Pieces>]) -> Bool {
+fn covers(cut: [List<Pieces>], pieces: [List<Pieces>]) -> Bool {
   cut.size == pieces.size and every color, row in pieces {
     cut[color].size == row.size and every size, needed in row { cut[color][size] >= needed }
   }

@@ -36,6 +36,9 @@ pub spec fn balances(order: Order, cells: Table) -> Bool {
 
 // Whether the table has one cell for each of the order's colors and sizes.
 pub fn fits(order: Order, cells: Table) -> Bool {
+  claim result
+    == (cells.size == order.colors.size and every row in cells { row.size == order.sizes.size })
+
   has_shape(cells, order.quantities.size, order.ratios.size)
 }
 
