@@ -1,3 +1,5 @@
+import random
+import ./factory { Factory, Percent, Pieces }
 import ./helpers { order_of }
 
 // Each old row is 2 and 1, so the sizes get 12 and 6 where their shares are 10.8 and 7.2.
@@ -25,4 +27,165 @@ test "a name can't break the table or control the terminal" {
     Total  3      3
 
     """
+}
+
+// The shares are whole numbers, and the allowance doubles each cell.
+test "a surplus of any size is in the Surplus column, and the Total line adds them up" {
+  Factory.breakdown.answer_next([[4, 0, 1], [0, 5, 2]])
+  comparison = Comparison.of(order_of([3, 6], [1, 1, 1]), 100)
+  expect differences(comparison) == """
+    Color  Size  Old  New  Surplus  Shortage
+    c0     s0      8    2        6
+    c0     s1      0    2                  2
+    c1     s0      0    4                  4
+    c1     s1     10    4        6
+    Total                       12         6
+
+    """
+}
+
+// Each cell's share is a half, and then a quarter, so the old rows are all 1s and then all 0s.
+test "a total is shown as missed by its real amount" {
+  expect misses(Comparison.of(order_of([2, 2, 2, 2, 2, 2, 1], [1, 1, 1, 1]), 3)).lines()[6..] == [
+    "Color  c5          2    4        2",
+    "Color  c6          1    0                  1",
+    "Size   s0     3 or 4    6        2",
+    "Size   s1     3 or 4    6        2",
+    "Size   s2     3 or 4    6        2",
+    "Size   s3     3 or 4    6        2",
+  ]
+
+  expect misses(Comparison.of(order_of([2], [1, 1, 1, 1, 1]), 3)).lines()[1..]
+    == ["Color  c0          2    0                  2"]
+}
+
+// The model writes the whole report from README.md and NOTES.md, and calls none of the program's
+// code. It's given the new table, which balance.tests judges.
+
+fn model_section(title: Str, rows: [List<Text>], label_count: Int) -> Text {
+  var section = "{title}\n"
+  for row in rows {
+    var line = ""
+    for column, cell in row {
+      width = rows.map(other => other[column].size).max() else panic("there's a header")
+      line.add(if column < label_count { cell.pad_end(width) } else { cell.pad_start(width) })
+      line.add("  ")
+    }
+
+    section.add("{line.trim_end()}\n")
+  }
+
+  section
+}
+
+fn model_grid(title: Str, cells: [List<Int>]) -> Text {
+  size_count = cells[0].size
+  var rows: List<List<Text>> = [
+    ["Color"] + List.filled_by(size_count, size => "s{size}") + ["Total"],
+  ]
+  for color, row in cells {
+    rows.push(["c{color}"] + row.map(cell => "{cell}") + ["{row.sum()}"])
+  }
+
+  totals = List.filled_by(size_count, size => cells.sum(row => row[size]))
+  rows.push(["Total"] + totals.map(total => "{total}") + ["{totals.sum()}"])
+  model_section(title, rows, 1)
+}
+
+fn model_differences(old_cut: [List<Int>], new_cut: [List<Int>]) -> Text {
+  var rows: List<List<Text>> = [["Color", "Size", "Old", "New", "Surplus", "Shortage"]]
+  var too_many = 0, too_few = 0
+  for color, row in old_cut {
+    for size, was in row {
+      now = new_cut[color][size]
+      if was > now {
+        rows.push(["c{color}", "s{size}", "{was}", "{now}", "{was - now}", ""])
+      }
+
+      if was < now {
+        rows.push(["c{color}", "s{size}", "{was}", "{now}", "", "{now - was}"])
+      }
+
+      too_many += max(was - now, 0)
+      too_few += max(now - was, 0)
+    }
+  }
+
+  rows.push(["Total", "", "", "", "{too_many}", "{too_few}"])
+  model_section("Surpluses and shortages in the old cut", rows, 2)
+}
+
+fn model_misses(quantities: [Int], ratios: [Int], old_cells: [List<Int>]) -> Text {
+  var rows: List<List<Text>> = [["Kind", "Name", "Ordered", "Old", "Surplus", "Shortage"]]
+  for color, wanted in quantities {
+    had = old_cells[color].sum()
+    if had > wanted {
+      rows.push(["Color", "c{color}", "{wanted}", "{had}", "{had - wanted}", ""])
+    }
+
+    if had < wanted {
+      rows.push(["Color", "c{color}", "{wanted}", "{had}", "", "{wanted - had}"])
+    }
+  }
+
+  for size, ratio in ratios {
+    down = quantities.sum() * ratio / ratios.sum()
+    up = (quantities.sum() * ratio).ceil_div(ratios.sum())
+    wanted = if down == up { "{down}" } else { "{down} or {up}" }
+    had = old_cells.sum(row => row[size])
+    if had > up {
+      rows.push(["Size", "s{size}", wanted, "{had}", "{had - up}", ""])
+    }
+
+    if had < down {
+      rows.push(["Size", "s{size}", wanted, "{had}", "", "{down - had}"])
+    }
+  }
+
+  model_section("Totals that the old table missed, before the allowance", rows, 2)
+}
+
+fn model_cut(cells: [List<Int>], percent: Int) -> List<List<Int>> {
+  cells.map(row => row.map(cell => (cell * (100 + percent)).ceil_div(100)))
+}
+
+fn expect_whole_report(quantities: [Int], ratios: [Int], percent: u8, old_cells: [List<Int>]) {
+  comparison = Comparison.of(order_of(quantities, ratios), Percent.units(Int(percent) * 100))
+  new_cells = comparison.new_cells.map(row => row.map(cell => Int(cell)))
+  old_cut = model_cut(old_cells, percent)
+  new_cut = model_cut(new_cells, percent)
+  var sections: List<Text> = [
+    model_grid("New table", new_cells),
+    model_grid("New cutting quantities, with {percent}% allowance", new_cut),
+  ]
+
+  if new_cells == old_cells {
+    sections.push("The old table already balances, so it's kept.\n")
+  } else {
+    sections.push(model_grid("Old cutting quantities, with {percent}% allowance", old_cut))
+    sections.push(model_differences(old_cut, new_cut))
+    sections.push(model_misses(quantities, ratios, old_cells))
+  }
+
+  expect text(comparison) == sections.join("\n")
+}
+
+test "the whole report matches a plain model" (seed: u64, percent: u8) {
+  var rng = random.new(seed)
+  largest = [4, 30, 100_000][rng.below(3)]
+  quantities = List.filled_by(1 + rng.below(12), _ => rng.below(largest))
+  ratios = List.filled_by(rng.below(10), _ => rng.below(4)) + [1]
+  parts = ratios.sum()
+  nearest =
+    quantities.map(pieces => ratios.map(ratio => (2 * pieces * ratio + parts) / (2 * parts)))
+  expect_whole_report(quantities, ratios, percent, nearest)
+}
+
+test "the report is right however far off the old table is" (seed: u64, percent: u8) {
+  var rng = random.new(seed)
+  quantities = List.filled_by(1 + rng.below(5), _ => rng.below(2000))
+  ratios = List.filled_by(rng.below(5), _ => rng.below(4)) + [1]
+  old_cells = quantities.map(_ => ratios.map(_ => rng.below(1000)))
+  Factory.breakdown.answer_next(old_cells.map(row => row.map(cell => Pieces(cell))))
+  expect_whole_report(quantities, ratios, percent, old_cells)
 }
