@@ -3,6 +3,7 @@
 import math
 import os
 import random
+import re
 import subprocess
 from fractions import Fraction
 
@@ -15,13 +16,27 @@ def run(quantities, ratios):
     return [section.splitlines() for section in output.split("\n\n")]
 
 
-def rows_of(section):
-    """Returns a section's rows, without its title, its header or its totals."""
-    return [line.split() for line in section[2:-1]]
-
-
 def cells_of(section):
-    return [[int(cell) for cell in row[1:-1]] for row in rows_of(section)]
+    """Returns a grid's cells, once it has checked the totals beside and below them."""
+    *rows, totals = [[int(cell) for cell in line.split()[1:]] for line in section[2:]]
+    assert totals == [sum(column) for column in zip(*rows)]
+    assert all(row[-1] == sum(row[:-1]) for row in rows)
+    return [row[:-1] for row in rows]
+
+
+def amounts_of(section):
+    """Returns each row's words, and then what it has under Surplus and under Shortage."""
+    header, *lines = section[1:]
+    ends = [heading.end() for heading in re.finditer(r"\S+", header)]
+    start, middle = ends[-3], ends[-2]
+    return [
+        (line[:start].split(), line[start:middle].strip(), line[middle:].strip()) for line in lines
+    ]
+
+
+def amount_row(labels, surplus):
+    columns = (str(surplus), "") if surplus > 0 else ("", str(-surplus))
+    return (labels.split(), *columns)
 
 
 def is_rounded(count, share):
@@ -32,25 +47,54 @@ def cut(pieces):
     return math.ceil(pieces * Fraction(103, 100))
 
 
-def check(quantities, ratios):
-    new, new_cut, old_cut, differences, _ = run(quantities, ratios)
-    new, new_cut, old_cut = cells_of(new), cells_of(new_cut), cells_of(old_cut)
-    fractions = [Fraction(ratio, sum(ratios)) for ratio in ratios]
-
+def check_balance(quantities, fractions, new):
     assert [sum(row) for row in new] == quantities
     for size, fraction in enumerate(fractions):
         assert is_rounded(sum(row[size] for row in new), sum(quantities) * fraction)
+        for color, quantity in enumerate(quantities):
+            assert is_rounded(new[color][size], quantity * fraction)
 
-    expected = []
-    for color, quantity in enumerate(quantities):
-        for size, fraction in enumerate(fractions):
-            share = quantity * fraction
-            assert is_rounded(new[color][size], share)
-            before, after = cut(math.floor(share + Fraction(1, 2))), cut(new[color][size])
-            assert (old_cut[color][size], new_cut[color][size]) == (before, after)
+
+def expected_differences(old_cut, new_cut):
+    rows, surplus, shortage = [], 0, 0
+    for color, (old_row, new_row) in enumerate(zip(old_cut, new_cut)):
+        for size, (before, after) in enumerate(zip(old_row, new_row)):
             if before != after:
-                expected.append(f"c{color} s{size} {before} {after} {abs(before - after)}".split())
-    assert rows_of(differences) == expected
+                rows.append(amount_row(f"c{color} s{size} {before} {after}", before - after))
+            surplus += max(before - after, 0)
+            shortage += max(after - before, 0)
+    return rows + [(["Total"], str(surplus), str(shortage))]
+
+
+def expected_misses(quantities, fractions, old):
+    rows = []
+    for color, quantity in enumerate(quantities):
+        total = sum(old[color])
+        if total != quantity:
+            rows.append(amount_row(f"Color c{color} {quantity} {total}", total - quantity))
+    for size, fraction in enumerate(fractions):
+        share, total = sum(quantities) * fraction, sum(row[size] for row in old)
+        right = sorted({math.floor(share), math.ceil(share)})
+        if total not in right:
+            miss = min((total - wanted for wanted in right), key=abs)
+            rows.append(amount_row(f"Size s{size} {' or '.join(map(str, right))} {total}", miss))
+    return rows
+
+
+def check(quantities, ratios):
+    new, new_cut, old_cut, differences, misses = run(quantities, ratios)
+    new, new_cut, old_cut = cells_of(new), cells_of(new_cut), cells_of(old_cut)
+    fractions = [Fraction(ratio, sum(ratios)) for ratio in ratios]
+    old = [
+        [math.floor(quantity * fraction + Fraction(1, 2)) for fraction in fractions]
+        for quantity in quantities
+    ]
+
+    check_balance(quantities, fractions, new)
+    assert old_cut == [[cut(cell) for cell in row] for row in old]
+    assert new_cut == [[cut(cell) for cell in row] for row in new]
+    assert amounts_of(differences) == expected_differences(old_cut, new_cut)
+    assert amounts_of(misses) == expected_misses(quantities, fractions, old)
 
 
 rng = random.Random(1)
