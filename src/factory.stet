@@ -1,6 +1,7 @@
 // Calls the factory's older Python module, legacy/cutting_room.py, and checks what comes back.
 // factory.py answers the port.
 import glue
+import tasks
 
 pub type Pieces = Int where it >= 0
 
@@ -20,6 +21,7 @@ pub port Factory {
 }
 
 pub table WrongAnswer | message: Str {
+  no_table            | "it stopped, or its answer isn't a table of whole pieces"
   wrong_shape         | "its table doesn't have one cell for each color and size"
   cut_short           | "its allowance takes pieces away"
 }
@@ -35,11 +37,17 @@ fn covers(cut: [List<Pieces>], pieces: [List<Pieces>]) -> Bool {
   }
 }
 
+// Makes a call to the module. The call panics if Python exits, or if its answer isn't a Table, as
+// when a cell is negative or a float. That's the module's failure, and not a bug in this program.
+fn ask<E: Copy>(call: concurrent fn() -> Table fails E) -> Table {
+  tasks.isolated(call) catch tasks.StopReport(_) { fail WrongAnswer.no_table }
+}
+
 // Returns the table that the old rounding gives, which takes each cell by itself.
 pub fn old_table(quantities: [Pieces], ratios: [Pieces]) -> Table {
   claim if succeeds { has_shape(result, quantities.size, ratios.size) }
 
-  cells = Factory.breakdown(quantities, ratios)
+  cells = ask(() => Factory.breakdown(quantities, ratios))
   if not has_shape(cells, quantities.size, ratios.size) { fail WrongAnswer.wrong_shape }
   cells
 }
@@ -48,7 +56,7 @@ pub fn old_table(quantities: [Pieces], ratios: [Pieces]) -> Table {
 pub fn cutting_table(pieces: Table, allowance: Percent) -> Table {
   claim if succeeds { covers(result, pieces) }
 
-  cut = Factory.with_allowance(pieces, allowance)
+  cut = ask(() => Factory.with_allowance(pieces, allowance))
   if cut.map(row => row.size) != pieces.map(row => row.size) { fail WrongAnswer.wrong_shape }
   if not covers(cut, pieces) { fail WrongAnswer.cut_short }
   cut

@@ -1,3 +1,5 @@
+import glue
+
 test "the old rounding takes each cell to the nearest piece, whatever the totals" {
   expect old_table([120], [1, 2, 2, 1]) == [[20, 40, 40, 20]]
   expect old_table([100, 50], [1, 1, 1]) == [[33, 33, 33], [17, 17, 17]]
@@ -17,6 +19,15 @@ test "the allowance is exact" { expect cutting_table([[100]], 10) == [[110]] }
 test "a cutting quantity that's too large to count is refused" {
   expect cutting_table([[Int.max_value()]], 0) == [[Int.max_value()]]
   expect cutting_table([[Int.max_value()]], 0.01) fails TooManyPieces {}
+}
+
+test "an exception in the module is a failure that has its message" {
+  _ = old_table([1], [0]) catch glue.LibraryError(error) {
+    expect error.message.starts_with("ZeroDivisionError")
+    return
+  }
+
+  panic("a ratio of 0 gave a table")
 }
 
 // `answer_next` sets the operation's next result, so these tests don't run the Python.

@@ -1,4 +1,5 @@
 // These tests run the real main, and the real Python, on a simulated machine.
+import glue
 import server/scenarios { CommandResult, run_command, start_command, write_file }
 import ./factory { Factory }
 
@@ -117,5 +118,22 @@ test "a wrong answer from the factory's module is reported with 4" with scenario
       4,
       "the factory's module failed: its table doesn't have one cell for each color and size",
     )
+  })
+}
+
+test "an exception in the factory's module is reported with 4" with scenarios {
+  with_tool(() => {
+    Factory.breakdown.answer_next(glue.LibraryError { message: "KeyError: 1" })
+    expect run_command("shirts.csv") == refusal(4, "the factory's module failed: KeyError: 1")
+    Factory.with_allowance.answer_next(glue.LibraryError { message: "KeyError: 2" })
+    expect run_command("shirts.csv") == refusal(4, "the factory's module failed: KeyError: 2")
+  })
+}
+
+test "an allowance that takes pieces away is reported with 4" with scenarios {
+  with_tool(() => {
+    Factory.with_allowance.answer_next([[4]])
+    expect run_command("", input: "kind,name,amount\ncolor,Red,5\nsize,M,1")
+      == refusal(4, "the factory's module failed: its allowance takes pieces away")
   })
 }
