@@ -1,9 +1,11 @@
 // Writes a comparison as plain text, for a merchandiser to read.
 import unicode { Align }
-import ./comparison { Comparison }
+import ./comparison { Comparison, Difference }
 import ./factory { Table }
 import ./order { Order }
 import ./rules { Share, color_total, share, size_total }
+
+type Rows = List<List<Text>>
 
 pub fn text(comparison: Comparison) -> Text {
   order = comparison.order
@@ -17,7 +19,9 @@ pub fn text(comparison: Comparison) -> Text {
     sections.push("The old table already balances, so it's kept.\n")
   } else {
     sections.push("Old cutting quantities, with {allowance}\n{grid(order, comparison.old_cut)}")
-    sections.push("Surpluses and shortages in the old cut\n{differences(comparison)}")
+    sections.push(
+      "Surpluses and shortages in the old cut\n{aligned(difference_rows(comparison), 2)}"
+    )
     sections.push("Totals that the old table missed, before the allowance\n{misses(comparison)}")
   }
 
@@ -42,8 +46,16 @@ fn totaled_row(label: Str, cells: [i128]) -> List<Text> {
   row
 }
 
-fn differences(comparison: Comparison) -> Text {
-  var rows: List<List<Text>> = [["Color", "Size", "Old", "New", "Surplus", "Shortage"]]
+fn difference_rows(comparison: Comparison) -> Rows {
+  claim result.size == comparison.differences.size + 2
+  claim result[0] == ["Color", "Size", "Old", "New", "Surplus", "Shortage"]
+  claim every at, cell in comparison.differences {
+    shows_difference(result[at + 1], comparison, cell.color, cell.size)
+  }
+
+  claim shows_sums(result[result.size - 1], comparison.differences)
+
+  var rows: Rows = [["Color", "Size", "Old", "New", "Surplus", "Shortage"]]
   var surplus: i128 = 0, shortage: i128 = 0
   for cell in comparison.differences {
     labels: List<Text> = [
@@ -58,7 +70,33 @@ fn differences(comparison: Comparison) -> Text {
   }
 
   rows.push(["Total", "", "", "", "{surplus}", "{shortage}"])
-  aligned(rows, 2)
+  rows
+}
+
+spec fn shows_difference(row: [Text], comparison: Comparison, color: Int, size: Int) -> Bool {
+  was = comparison.old_cut[color][size]
+  now = comparison.new_cut[color][size]
+  row.size == 6
+    and row[0] == comparison.order.colors[color]
+    and row[1] == comparison.order.sizes[size]
+    and shows(row[2], was)
+    and shows(row[3], now)
+    and shows_excess(row[4], was, now)
+    and shows_excess(row[5], now, was)
+}
+
+spec fn shows_sums(row: [Text], differences: [Difference]) -> Bool {
+  row.size == 6
+    and row[..4] == ["Total", "", "", ""]
+    and shows(row[4], differences.sum(cell => max(cell.surplus, 0)))
+    and shows(row[5], differences.sum(cell => max(-cell.surplus, 0)))
+}
+
+spec fn shows(cell: Str, number: Int) -> Bool { cell.bytes == signed_decimal(number) }
+
+// Whether the cell says how far `count` is above `limit`, and is blank if it isn't above.
+spec fn shows_excess(cell: Str, count: Int, limit: Int) -> Bool {
+  if count > limit { shows(cell, count - limit) } else { cell == "" }
 }
 
 // Lists the colors and sizes whose old totals broke the order.
@@ -96,7 +134,7 @@ fn miss(kind: Str, name: Str, ordered: Share, total: i128) -> List<Text> {
 
 // Returns the cells for the Surplus and Shortage columns.
 fn surplus_or_shortage(surplus: i128) -> List<Text> {
-  if surplus > 0 { ["{surplus}"] } else { ["", "{-surplus}"] }
+  if surplus > 0 { ["{surplus}", ""] } else { ["", "{-surplus}"] }
 }
 
 // Lines up the rows, with the first `label_count` columns on the left and the rest on the right.

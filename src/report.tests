@@ -33,7 +33,7 @@ test "a name can't break the table or control the terminal" {
 test "a surplus of any size is in the Surplus column, and the Total line adds them up" {
   Factory.breakdown.answer_next([[4, 0, 1], [0, 5, 2]])
   comparison = Comparison.of(order_of([3, 6], [1, 1, 1]), 100)
-  expect differences(comparison) == """
+  expect aligned(difference_rows(comparison), 2) == """
     Color  Size  Old  New  Surplus  Shortage
     c0     s0      8    2        6
     c0     s1      0    2                  2
