@@ -1,9 +1,10 @@
-// Writes a comparison as plain text, for a merchandiser to read.
+// Writes a comparison as plain text, for a merchandiser to read. Each section is first made as rows
+// of cells, which claims describe, and then lined up.
 import unicode { Align }
 import ./comparison { Comparison, Difference }
 import ./factory { Table }
 import ./order { Order }
-import ./rules { Share, color_total, share, size_total }
+import ./rules { Share, color_total, fits, is_rounded_share, share, size_total }
 
 type Rows = List<List<Text>>
 
@@ -11,35 +12,52 @@ pub fn text(comparison: Comparison) -> Text {
   order = comparison.order
   allowance = "{comparison.allowance.text().without_trailing_zeros()}% allowance"
   var sections: List<Text> = [
-    "New table\n{grid(order, comparison.new_cells)}",
-    "New cutting quantities, with {allowance}\n{grid(order, comparison.new_cut)}",
+    "New table\n{aligned(grid_rows(order, comparison.new_cells), 1)}",
+    "New cutting quantities, with {allowance}\n{aligned(grid_rows(order, comparison.new_cut), 1)}",
   ]
 
   if comparison.new_cells == comparison.old_cells {
     sections.push("The old table already balances, so it's kept.\n")
   } else {
-    sections.push("Old cutting quantities, with {allowance}\n{grid(order, comparison.old_cut)}")
+    sections.push(
+      "Old cutting quantities, with {allowance}\n{aligned(grid_rows(order, comparison.old_cut), 1)}"
+    )
     sections.push(
       "Surpluses and shortages in the old cut\n{aligned(difference_rows(comparison), 2)}"
     )
-    sections.push("Totals that the old table missed, before the allowance\n{misses(comparison)}")
+    sections.push(
+      "Totals that the old table missed, before the allowance\n{aligned(miss_rows(comparison), 2)}"
+    )
   }
 
   sections.join("\n")
 }
 
 // Shows a table with each color's total on the right, and each size's below.
-fn grid(order: Order, cells: Table) -> Text {
-  var rows: List<List<Text>> = [["Color"] + order.sizes + ["Total"]]
+fn grid_rows(order: Order, cells: Table) -> Rows {
+  require fits(order, cells)
+  claim result.size == order.colors.size + 2
+  claim result[0] == ["Color"] + order.sizes + ["Total"]
+  claim every color, name in order.colors { shows_totaled(result[color + 1], name, cells[color]) }
+
+  claim shows_totaled(
+    result[result.size - 1],
+    "Total",
+    range_list(0, order.sizes.size).map(size => cells.sum(row => row[size])),
+  )
+
+  var rows: Rows = [["Color"] + order.sizes + ["Total"]]
   for color, name in order.colors {
     rows.push(totaled_row(name, cells[color].map(cell => i128(cell))))
   }
 
   rows.push(totaled_row("Total", List.filled_by(order.sizes.size, size => size_total(cells, size))))
-  aligned(rows, 1)
+  rows
 }
 
 fn totaled_row(label: Str, cells: [i128]) -> List<Text> {
+  claim shows_totaled(result, label, cells)
+
   var row: List<Text> = [label]
   for cell in cells { row.push("{cell}") }
   row.push("{cells.sum()}")
@@ -73,55 +91,68 @@ fn difference_rows(comparison: Comparison) -> Rows {
   rows
 }
 
-spec fn shows_difference(row: [Text], comparison: Comparison, color: Int, size: Int) -> Bool {
-  was = comparison.old_cut[color][size]
-  now = comparison.new_cut[color][size]
-  row.size == 6
-    and row[0] == comparison.order.colors[color]
-    and row[1] == comparison.order.sizes[size]
-    and shows(row[2], was)
-    and shows(row[3], now)
-    and shows_excess(row[4], was, now)
-    and shows_excess(row[5], now, was)
-}
-
-spec fn shows_sums(row: [Text], differences: [Difference]) -> Bool {
-  row.size == 6
-    and row[..4] == ["Total", "", "", ""]
-    and shows(row[4], differences.sum(cell => max(cell.surplus, 0)))
-    and shows(row[5], differences.sum(cell => max(-cell.surplus, 0)))
-}
-
-spec fn shows(cell: Str, number: Int) -> Bool { cell.bytes == signed_decimal(number) }
-
-// Whether the cell says how far `count` is above `limit`, and is blank if it isn't above.
-spec fn shows_excess(cell: Str, count: Int, limit: Int) -> Bool {
-  if count > limit { shows(cell, count - limit) } else { cell == "" }
-}
-
 // Lists the colors and sizes whose old totals broke the order.
-fn misses(comparison: Comparison) -> Text {
-  order = comparison.order
-  var rows: List<List<Text>> = [["Kind", "Name", "Ordered", "Old", "Surplus", "Shortage"]]
+fn miss_rows(comparison: Comparison) -> Rows {
+  spec colors = color_misses(comparison.order, comparison.old_cells)
+  spec sizes = size_misses(comparison.order, comparison.old_cells)
+  claim result == [["Kind", "Name", "Ordered", "Old", "Surplus", "Shortage"]] + colors + sizes
+
+  header: Rows = [["Kind", "Name", "Ordered", "Old", "Surplus", "Shortage"]]
+  header
+    + color_misses(comparison.order, comparison.old_cells)
+    + size_misses(comparison.order, comparison.old_cells)
+}
+
+fn color_misses(order: Order, cells: Table) -> Rows {
+  require fits(order, cells)
+  spec missed =
+    range_list(0, cells.size).filter(color => cells[color].sum() != order.quantities[color])
+  claim result.size == missed.size
+  claim every at, color in missed {
+    ordered = order.quantities[color]
+    shows_miss(result[at], "Color", order.colors[color], ordered, ordered, cells[color].sum())
+  }
+
+  var rows: Rows = []
   for color, quantity in order.quantities {
     ordered = Share { low: quantity, high: quantity }
-    total = color_total(comparison.old_cells, color)
+    total = color_total(cells, color)
     if not ordered.allows(total) {
       rows.push(miss("Color", order.colors[color], ordered, total))
     }
   }
 
+  rows
+}
+
+fn size_misses(order: Order, cells: Table) -> Rows {
+  require fits(order, cells)
+  spec missed = range_list(0, order.sizes.size).filter(size => size_is_missed(order, cells, size))
+  claim result.size == missed.size
+  claim every at, size in missed { shows_size_miss(result[at], order, cells, size) }
+
+  var rows: Rows = []
   for size, name in order.sizes {
+    invariant rows.size
+      == range_list(0, size).filter(each => size_is_missed(order, cells, each)).size
+    invariant every at, each in range_list(0, size)
+        .filter(each => size_is_missed(order, cells, each)) {
+      shows_size_miss(rows[at], order, cells, each)
+    }
+
     ordered = share(order, order.total_pieces, size)
-    total = size_total(comparison.old_cells, size)
+    total = size_total(cells, size)
     if not ordered.allows(total) { rows.push(miss("Size", name, ordered, total)) }
   }
 
-  aligned(rows, 2)
+  rows
 }
 
 // A size may have two right totals, so a miss is counted from the nearer one.
 fn miss(kind: Str, name: Str, ordered: Share, total: i128) -> List<Text> {
+  require not ordered.allows(total)
+  claim shows_miss(result, kind, name, ordered.low, ordered.high, total)
+
   wanted = if ordered.low == ordered.high {
     "{ordered.low}"
   } else {
@@ -142,4 +173,62 @@ fn aligned(rows: [List<Text>], label_count: Int) -> Text {
   sides =
     List.filled_by(rows[0].size, at => if at < label_count { Align.left } else { Align.right })
   unicode.format_table(rows, sides)
+}
+
+// What each kind of row has to say. Only the claims above use these.
+
+spec fn shows(cell: Str, number: Int) -> Bool { cell.bytes == signed_decimal(number) }
+
+// Whether the cell says how far `count` is above `limit`, and is blank if it isn't above.
+spec fn shows_excess(cell: Str, count: Int, limit: Int) -> Bool {
+  if count > limit { shows(cell, count - limit) } else { cell == "" }
+}
+
+spec fn shows_totaled(row: [Text], label: Str, numbers: [Int]) -> Bool {
+  row.size == numbers.size + 2
+    and row[0] == label
+    and shows(row[row.size - 1], numbers.sum())
+    and every at, number in numbers { shows(row[at + 1], number) }
+}
+
+spec fn shows_difference(row: [Text], comparison: Comparison, color: Int, size: Int) -> Bool {
+  was = comparison.old_cut[color][size]
+  now = comparison.new_cut[color][size]
+  row.size == 6
+    and row[0] == comparison.order.colors[color]
+    and row[1] == comparison.order.sizes[size]
+    and shows(row[2], was)
+    and shows(row[3], now)
+    and shows_excess(row[4], was, now)
+    and shows_excess(row[5], now, was)
+}
+
+spec fn shows_sums(row: [Text], differences: [Difference]) -> Bool {
+  row.size == 6
+    and row[..4] == ["Total", "", "", ""]
+    and shows(row[4], differences.sum(cell => max(cell.surplus, 0)))
+    and shows(row[5], differences.sum(cell => max(-cell.surplus, 0)))
+}
+
+// Whether the row shows a total that should have been `low` or `high`, and how far off it is.
+spec fn shows_miss(row: [Text], kind: Str, name: Str, low: Int, high: Int, total: Int) -> Bool {
+  or_high = if high == low { [] } else { " or ".bytes + signed_decimal(high) }
+  row.size == 6
+    and row[0] == kind
+    and row[1] == name
+    and row[2].bytes == signed_decimal(low) + or_high
+    and shows(row[3], total)
+    and shows_excess(row[4], total, high)
+    and shows_excess(row[5], low, total)
+}
+
+spec fn size_is_missed(order: Order, cells: Table, size: Int) -> Bool {
+  not is_rounded_share(order, order.total_pieces, size, cells.sum(row => row[size]))
+}
+
+spec fn shows_size_miss(row: [Text], order: Order, cells: Table, size: Int) -> Bool {
+  scaled = order.total_pieces * order.ratios[size]
+  down = scaled / order.ratio_total
+  up = scaled.ceil_div(order.ratio_total)
+  shows_miss(row, "Size", order.sizes[size], down, up, cells.sum(each => each[size]))
 }

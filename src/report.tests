@@ -4,7 +4,7 @@ import ./helpers { order_of }
 
 // Each old row is 2 and 1, so the sizes get 12 and 6 where their shares are 10.8 and 7.2.
 test "a size's miss is counted from its nearer right total" {
-  expect misses(Comparison.of(order_of([3, 3, 3, 3, 3, 3], [3, 2]), 3)) == """
+  expect aligned(miss_rows(Comparison.of(order_of([3, 3, 3, 3, 3, 3], [3, 2]), 3)), 2) == """
     Kind  Name   Ordered  Old  Surplus  Shortage
     Size  s0    10 or 11   12        1
     Size  s1      7 or 8    6                  1
@@ -20,7 +20,7 @@ test "totals past the largest Int are shown exactly" {
 
 test "a name can't break the table or control the terminal" {
   order = Order.parse("kind,name,amount\ncolor,\"a\nb\u{1b}c\",1\ncolor,紺,2\nsize,M,1\n")
-  expect grid(order, [[1], [2]]) == """
+  expect aligned(grid_rows(order, [[1], [2]]), 1) == """
     Color  M  Total
     a\u{fffd}b\u{fffd}c  1      1
     紺     2      2
@@ -46,16 +46,18 @@ test "a surplus of any size is in the Surplus column, and the Total line adds th
 
 // Each cell's share is a half, and then a quarter, so the old rows are all 1s and then all 0s.
 test "a total is shown as missed by its real amount" {
-  expect misses(Comparison.of(order_of([2, 2, 2, 2, 2, 2, 1], [1, 1, 1, 1]), 3)).lines()[6..] == [
-    "Color  c5          2    4        2",
-    "Color  c6          1    0                  1",
-    "Size   s0     3 or 4    6        2",
-    "Size   s1     3 or 4    6        2",
-    "Size   s2     3 or 4    6        2",
-    "Size   s3     3 or 4    6        2",
-  ]
+  expect aligned(miss_rows(Comparison.of(order_of([2, 2, 2, 2, 2, 2, 1], [1, 1, 1, 1]), 3)), 2)
+      .lines()[6..]
+    == [
+      "Color  c5          2    4        2",
+      "Color  c6          1    0                  1",
+      "Size   s0     3 or 4    6        2",
+      "Size   s1     3 or 4    6        2",
+      "Size   s2     3 or 4    6        2",
+      "Size   s3     3 or 4    6        2",
+    ]
 
-  expect misses(Comparison.of(order_of([2], [1, 1, 1, 1, 1]), 3)).lines()[1..]
+  expect aligned(miss_rows(Comparison.of(order_of([2], [1, 1, 1, 1, 1]), 3)), 2).lines()[1..]
     == ["Color  c0          2    0                  2"]
 }
 

@@ -54,6 +54,9 @@ pub fn share(order: Order, pieces: Pieces, size: Size) -> Share {
     (result.low <= count <= result.high) == is_rounded_share(order, pieces, size, count)
   }
 
+  claim result.low == pieces * order.ratios[size] / order.ratio_total
+  claim result.high == (pieces * order.ratios[size]).ceil_div(order.ratio_total)
+
   scaled = i128(pieces) * order.ratios[size]
   low = Int(scaled / order.ratio_total)
   Share { low, high: if scaled % order.ratio_total == 0 { low } else { low + 1 } }
