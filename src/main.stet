@@ -64,6 +64,15 @@ fn old_module_failure(reason: Str) -> Failure {
 }
 
 fn run(options: Options) {
+  // It prints the report for this order and this allowance, and nothing else.
+  claim if succeeds {
+    any Comparison.of(compared, allowance) returned comparison {
+      Order.parse returned compared
+        and allowance == options.allowance
+        and io.printed() == report.text(comparison).bytes
+    }
+  }
+
   order = read_order(options.file)
   text = report.text(compare(order, options.allowance))
   io.write_stdout(text) catch e {

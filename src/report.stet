@@ -4,33 +4,73 @@ import unicode { Align }
 import ./comparison { Comparison, Difference }
 import ./factory { Table }
 import ./order { Order }
-import ./rules { Share, color_total, fits, is_rounded_share, share, size_total }
+import ./rules { Share, balances, color_total, fits, is_rounded_share, share, size_total }
 
 type Rows = List<List<Text>>
 
+// A title, and the table below it, if there is one. Its first `label_count` columns are words.
+data Section { title: Text, rows: Rows = [], label_count: Int = 1 }
+
 pub fn text(comparison: Comparison) -> Text {
+  sections(comparison).map(section => section.text()).join("\n")
+}
+
+fn sections(comparison: Comparison) -> List<Section> {
+  claim result.size == if balances(comparison.order, comparison.old_cells) { 3 } else { 5 }
+  claim result[0].title == "New table"
+    and result[0].rows == grid_rows(comparison.order, comparison.new_cells)
+  claim result[1].title.starts_with("New cutting")
+    and result[1].rows == grid_rows(comparison.order, comparison.new_cut)
+
+  // The report only says that the old table is kept if it balances.
+  claim if balances(comparison.order, comparison.old_cells) {
+    result[2].title == "The old table already balances, so it's kept." and result[2].rows == []
+  } else {
+    result[2].title.starts_with("Old cutting")
+      and result[2].rows == grid_rows(comparison.order, comparison.old_cut)
+      and result[3].title.starts_with("Surpluses and shortages")
+      and result[3].rows == difference_rows(comparison)
+      and result[4].title.starts_with("Totals that the old table missed")
+      and result[4].rows == miss_rows(comparison)
+  }
+
   order = comparison.order
   allowance = "{comparison.allowance.text().without_trailing_zeros()}% allowance"
-  var sections: List<Text> = [
-    "New table\n{aligned(grid_rows(order, comparison.new_cells), 1)}",
-    "New cutting quantities, with {allowance}\n{aligned(grid_rows(order, comparison.new_cut), 1)}",
+  var found: List<Section> = [
+    Section { title: "New table", rows: grid_rows(order, comparison.new_cells) },
+    Section {
+      title: "New cutting quantities, with {allowance}",
+      rows: grid_rows(order, comparison.new_cut),
+    },
   ]
 
   if comparison.new_cells == comparison.old_cells {
-    sections.push("The old table already balances, so it's kept.\n")
-  } else {
-    sections.push(
-      "Old cutting quantities, with {allowance}\n{aligned(grid_rows(order, comparison.old_cut), 1)}"
-    )
-    sections.push(
-      "Surpluses and shortages in the old cut\n{aligned(difference_rows(comparison), 2)}"
-    )
-    sections.push(
-      "Totals that the old table missed, before the allowance\n{aligned(miss_rows(comparison), 2)}"
-    )
+    found.push(Section { title: "The old table already balances, so it's kept." })
+    return found
   }
 
-  sections.join("\n")
+  found.push(Section {
+    title: "Old cutting quantities, with {allowance}",
+    rows: grid_rows(order, comparison.old_cut),
+  })
+
+  found.push(Section {
+    title: "Surpluses and shortages in the old cut",
+    rows: difference_rows(comparison),
+    label_count: 2,
+  })
+
+  found.push(Section {
+    title: "Totals that the old table missed, before the allowance",
+    rows: miss_rows(comparison),
+    label_count: 2,
+  })
+
+  found
+}
+
+fn Section.text(self) -> Text {
+  if @rows.is_empty() { "{@title}\n" } else { "{@title}\n{aligned(@rows, @label_count)}" }
 }
 
 // Shows a table with each color's total on the right, and each size's below.
