@@ -137,12 +137,86 @@ test "any old table is mended by moving the fewest pieces" (seed: u64) {
     == tables.map(other => model_cost(quantities, ratios, old_cells, other).0).min()
 }
 
-test "a larger order balances" (seed: u64) {
+// Listing every table only works on small orders. But any two balanced tables differ by rounds of
+// changes that each keep the balance: a color adds a piece in one size, which takes one from
+// another color, and so on back to the first. So a table is the best if no such round lowers its
+// cost, and Bellman-Ford's search finds one if there is one.
+fn model_can_improve(quantities: [Int], ratios: [Int], old_cells: Table, cells: Table) -> Bool {
+  first_size = quantities.size
+  spare = first_size + ratios.size  // A round passes through here to change two sizes' totals.
+  var changes = List<(Int, Int, Int)>()
+  for size in 0..ratios.size {
+    total = cells.sum(row => row[size])
+    totals = model_roundings(quantities.sum(), ratios, size)
+    if totals.has(total + 1) { changes.push((first_size + size, spare, 0)) }
+    if totals.has(total - 1) { changes.push((spare, first_size + size, 0)) }
+    for color, quantity in quantities {
+      was = old_cells[color][size]
+      now = cells[color][size]
+      for other in model_roundings(quantity, ratios, size) {
+        cost = model_cell_cost(quantity, ratios, size, was, other)
+          - model_cell_cost(quantity, ratios, size, was, now)
+        if other > now { changes.push((color, first_size + size, cost)) }
+        if other < now { changes.push((first_size + size, color, cost)) }
+      }
+    }
+  }
+
+  var least = List.filled(spare + 1, 0)
+  for _ in 0..=spare {
+    before = copy least
+    for (from, to, cost) in changes { least[to] = min(least[to], least[from] + cost) }
+    if least == before { return false }
+  }
+
+  true
+}
+
+// A cell's part of `model_cost`, as one number in which a piece outweighs any distance.
+fn model_cell_cost(quantity: Int, ratios: [Int], size: Int, was: Int, now: Int) -> Int {
+  if now == was { return 0 }
+  (now - was).abs() * 1_000_000_000
+    + (now * ratios.sum() - quantity * ratios[size]).abs() * 1000 / ratios.sum()
+}
+
+test "the search for a better table agrees with the list of all tables" (seed: u64) {
+  var rng = random.new(seed)
+  quantities = random_numbers(edit rng, 3, below: 30)
+  ratios = random_numbers(edit rng, 3, below: 6) + [1]
+  order = order_of(quantities, ratios)
+  old_cells = old_table(order.quantities, order.ratios)
+  tables = model_tables(quantities, ratios)
+  costs = tables.map(cells => model_cost(quantities, ratios, old_cells, cells))
+  for at, cells in tables {
+    expect model_can_improve(quantities, ratios, old_cells, cells) == (costs[at] != costs.min())
+  }
+}
+
+test "a larger order gets the best of its balanced tables" (seed: u64) {
   var rng = random.new(seed)
   color_count = 1 + rng.below(40)
   size_count = rng.below(20)
   largest = [3, 30, 100_000][rng.below(3)]
   quantities = random_numbers(edit rng, color_count, below: largest)
   ratios = random_numbers(edit rng, size_count, below: largest) + [1]
-  expect model_balances(quantities, ratios, rebalanced(quantities, ratios))
+  order = order_of(quantities, ratios)
+  old_cells = old_table(order.quantities, order.ratios)
+  cells = rebalance(order, old_cells)
+  expect model_balances(quantities, ratios, cells)
+  expect not model_can_improve(quantities, ratios, old_cells, cells)
+}
+
+// With the real module, a changed cell always ends up at least half a piece from its share.
+test "a larger old table that's rounded at random gets the best table too" (seed: u64) {
+  var rng = random.new(seed)
+  quantities = random_numbers(edit rng, 12, below: 1000)
+  ratios = random_numbers(edit rng, 11, below: 100) + [1]
+  old_cells = quantities.map(quantity => List.filled_by(ratios.size, size => {
+    roundings = model_roundings(quantity, ratios, size)
+    Pieces(roundings[rng.below(roundings.size)])
+  }))
+
+  cells = rebalance(order_of(quantities, ratios), old_cells)
+  expect model_balances(quantities, ratios, cells)
+  expect not model_can_improve(quantities, ratios, old_cells, cells)
 }

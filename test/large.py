@@ -5,6 +5,7 @@ import os
 import random
 import re
 import subprocess
+from collections import defaultdict
 from fractions import Fraction
 
 
@@ -55,6 +56,36 @@ def check_balance(quantities, fractions, new):
             assert is_rounded(new[color][size], quantity * fraction)
 
 
+def check_fewest_changes(quantities, fractions, old, new):
+    """Checks that no round of changes would keep the balance and leave fewer cells changed.
+
+    This is model_can_improve from src/balance.tests, with a cost of 1 for each changed cell.
+    """
+    changes = []
+    for size, fraction in enumerate(fractions):
+        share, total = sum(quantities) * fraction, sum(row[size] for row in new)
+        if total != share:
+            changes.append((f"s{size}", "spare", 0) if total < share else ("spare", f"s{size}", 0))
+        for color, quantity in enumerate(quantities):
+            cell, cell_share = new[color][size], quantity * fraction
+            cost = 1 if cell == old[color][size] else -1
+            if cell < cell_share:
+                changes.append((f"c{color}", f"s{size}", cost))
+            if cell > cell_share:
+                changes.append((f"s{size}", f"c{color}", cost))
+
+    # A path visits each size at most once, so without such a round the costs settle by then.
+    least = defaultdict(int)
+    for _ in range(2 * len(fractions) + 3):
+        settled = True
+        for start, end, cost in changes:
+            if least[start] + cost < least[end]:
+                least[end], settled = least[start] + cost, False
+        if settled:
+            return
+    raise AssertionError("another balanced table changes fewer cells")
+
+
 def expected_differences(old_cut, new_cut):
     rows, surplus, shortage = [], 0, 0
     for color, (old_row, new_row) in enumerate(zip(old_cut, new_cut)):
@@ -91,6 +122,7 @@ def check(quantities, ratios):
     ]
 
     check_balance(quantities, fractions, new)
+    check_fewest_changes(quantities, fractions, old, new)
     assert old_cut == [[cut(cell) for cell in row] for row in old]
     assert new_cut == [[cut(cell) for cell in row] for row in new]
     assert amounts_of(differences) == expected_differences(old_cut, new_cut)
@@ -102,3 +134,6 @@ check([rng.randrange(100_000) for _ in range(1000)], [rng.randrange(1, 100) for 
 
 # Every share ends in a half, so half of the old table's cells have to change.
 check([25] * 200, [1] * 50)
+
+# With so few quantities, the old rounding errs the same way in many colors.
+check([rng.randrange(1, 6) for _ in range(500)], [rng.randrange(1, 10) for _ in range(30)])
