@@ -6,16 +6,19 @@
 // the pool, lets each size's total settle on its share rounded either way.
 //
 // The exact shares are such a flow in fractions of a piece. The capacities are whole numbers, so
-// there's always a flow in whole pieces too.
+// there's always a flow in whole pieces too. Nothing is proved about the flow that the library
+// finds, so its table is checked, and fallback.stet makes one if that doesn't balance.
 import graph
 import ./factory { Table }
+import ./fallback
 import ./order { Order }
-import ./rules { balances, color_total, fits, is_balanced, share, size_total }
+import ./rules { balances, color_total, fits, is_balanced, is_rounded_share, share, size_total }
 
 // Distances from an exact share are compared in thousandths of a piece.
 const steps_per_piece = 1000
 
 // Returns the balanced table that's the fewest added or removed pieces away from the old one.
+// That it's the fewest is only tested, and needn't be so of a fallback.
 pub fn rebalance(order: Order, old_cells: Table) -> Table {
   require fits(order, old_cells)
   claim balances(order, result)
@@ -29,16 +32,38 @@ pub fn rebalance(order: Order, old_cells: Table) -> Table {
     }
   }
 
+  // Every order gets a table. The exceptions are the insides of the library's min_cost_flow.
+  claim succeeds
+  claim never panics except [
+    graph.to_potential,
+    graph.Network.edge_of_arc,
+    graph.ResidualNetwork.of,
+    graph.ResidualNetwork.levels,
+    graph.ResidualNetwork.push,
+    graph.ResidualNetwork.push_flow,
+    graph.ResidualNetwork.send_round,
+  ]
+
   if is_balanced(order, old_cells) { return old_cells }
-  cells = shift_pieces(order, within_shares(order, old_cells))
-  if not is_balanced(order, cells) { panic("every order has a balanced table") }
-  cells
+  cells = shift_pieces(order, within_shares(order, old_cells)) catch TooLarge(_) {
+    return fallback.balanced_table(order)
+  }
+
+  if is_balanced(order, cells) { cells } else { fallback.balanced_table(order) }
 }
 
 // Moves any cell that isn't its share rounded up or down to the nearer of those.
 fn within_shares(order: Order, take cells: Table) -> Table {
+  proved require fits(order, cells)
+  claim never panics
+  claim fits(order, result)
+
   for color, quantity in order.quantities {
+    invariant fits(order, cells)
+
     for size in 0..order.ratios.size {
+      invariant fits(order, cells)
+
       allowed = share(order, quantity, size)
       cells[color][size] = cells[color][size].clamp(allowed.low, allowed.high)
     }
@@ -50,7 +75,16 @@ fn within_shares(order: Order, take cells: Table) -> Table {
 // A cell that could be rounded the other way, and the edge whose flow says that it should be.
 data Flip { color: Size, size: Size, pieces: factory.Pieces, edge: Size }
 
+spec fn is_in_range(flip: Flip, order: Order, network: Network) -> Bool {
+  flip.color < order.colors.size and flip.size < order.sizes.size and flip.edge < network.edges.size
+}
+
+// The library's networks have up to 2^30 nodes and edges, and 32-bit capacities and costs.
+data TooLarge {}
+
 fn shift_pieces(order: Order, take cells: Table) -> Table {
+  proved require fits(order, cells)
+
   var network = Network {}
   color_nodes = order.quantities.map(_ => network.add_node())
   size_nodes = order.ratios.map(_ => network.add_node())
@@ -58,8 +92,12 @@ fn shift_pieces(order: Order, take cells: Table) -> Table {
 
   var flips = List<Flip>()
   for color, quantity in order.quantities {
+    invariant every flip in flips { is_in_range(flip, order, network) }
+
     network.add_spare(color_nodes[color], quantity - color_total(cells, color))
     for size in 0..order.ratios.size {
+      invariant every flip in flips { is_in_range(flip, order, network) }
+
       allowed = share(order, quantity, size)
       if allowed.low == allowed.high { continue }
       (pieces, from, to) = if cells[color][size] == allowed.low {
@@ -77,6 +115,9 @@ fn shift_pieces(order: Order, take cells: Table) -> Table {
   // pool, and a size whose share has a fraction can hold one of them.
   var left_over = order.total_pieces
   for size, node in size_nodes {
+    invariant every flip in flips { is_in_range(flip, order, network) }
+    invariant left_over * order.ratio_total >= order.total_pieces * order.ratios[size..].sum()
+
     allowed = share(order, order.total_pieces, size)
     network.add_spare(node, size_total(cells, size) - allowed.low)
     if allowed.low < allowed.high { _ = network.add_edge(node, pool) }
@@ -86,6 +127,8 @@ fn shift_pieces(order: Order, take cells: Table) -> Table {
   network.add_spare(pool, -left_over)
   flows = network.cheapest_flows()
   for flip in flips {
+    invariant fits(order, cells)
+
     if flows[flip.edge] == 1 { cells[flip.color][flip.size] = flip.pieces }
   }
 
@@ -97,13 +140,24 @@ fn shift_pieces(order: Order, take cells: Table) -> Table {
 // differ by cycles that flip at most two cells of any color or size, so the distances never add up
 // to the cost of one more change.
 fn flip_cost(order: Order, quantity: Int, size: Size, pieces: Int) -> u32 {
+  proved require size < order.ratios.size and is_rounded_share(order, quantity, size, pieces)
+  claim never panics
+
+  // A distance is under one piece, and the fixed part is worth that for each cell of a cycle.
+  spec longest_cycle = 2 * min(order.quantities.size, order.ratios.size)
+  claim if succeeds {
+    longest_cycle * steps_per_piece <= result < (longest_cycle + 1) * steps_per_piece
+  }
+
   scaled_distance = (i128(pieces) * order.ratio_total - i128(quantity) * order.ratios[size]).abs()
   fixed = 2 * min(order.quantities.size, order.ratios.size) * steps_per_piece
-  u32(fixed + scaled_distance * steps_per_piece / order.ratio_total)
+  u32.of(fixed + scaled_distance * steps_per_piece / order.ratio_total) else fail TooLarge {}
 }
 
 const source = 0
 const sink = 1
+const max_nodes = 1 << 30
+const max_capacity = Int(u32.max_value())
 
 type Network {
   node_count: Size = 2,  // The source and the sink are always there.
@@ -111,8 +165,10 @@ type Network {
   capacities: List<u32> = [],
   costs: List<u32> = [],
 }
+  claim @node_count >= 2 and @capacities.size == @edges.size and @costs.size == @edges.size
 
 fn Network.add_node(edit self) -> Size {
+  if @node_count >= max_nodes { fail TooLarge {} }
   @node_count += 1
   @node_count - 1
 }
@@ -127,13 +183,13 @@ fn Network.add_edge(edit self, from: Size, to: Size, capacity: u32 = 1, cost: u3
 
 // Gives a node pieces that it has to pass on, or if `count` is negative, a need for that many.
 fn Network.add_spare(edit self, node: Size, count: i128) {
+  if count < -max_capacity or count > max_capacity { fail TooLarge {} }
   if count > 0 { _ = @add_edge(source, node, capacity: u32(count)) }
   if count < 0 { _ = @add_edge(node, sink, capacity: u32(-count)) }
 }
 
 // Returns how many pieces each edge carries, when the spare ones meet the needs at the least cost.
 fn Network.cheapest_flows(self) -> List<u32> {
-  network =
-    graph.Network.from_edges(@node_count, @edges) else panic("the table has fewer than 2^30 cells")
+  network = graph.Network.from_edges(@node_count, @edges) else fail TooLarge {}
   network.min_cost_flow(source, sink, @capacities, @costs, Int.max_value()).edge_flows
 }

@@ -2,9 +2,16 @@ import random
 import ./factory { Pieces, old_table }
 import ./helpers { order_of }
 
+// The fallback would cover up a flow that doesn't balance, so these tests don't accept its table.
+fn rebalance_by_flow(order: Order, old_cells: Table) -> Table {
+  cells = rebalance(order, old_cells)
+  expect cells == shift_pieces(order, within_shares(order, old_cells))
+  cells
+}
+
 fn rebalanced(quantities: [Int], ratios: [Int]) -> Table {
   order = order_of(quantities, ratios)
-  rebalance(order, old_table(order.quantities, order.ratios))
+  rebalance_by_flow(order, old_table(order.quantities, order.ratios))
 }
 
 test "a balanced old table is kept, even where another would be closer to the shares" {
@@ -35,6 +42,11 @@ test "the largest numbers balance" {
     ratios = [most / 3, most / 3, most / 3]
     expect model_balances(quantities, ratios, rebalanced(quantities, ratios))
   }
+}
+
+test "a network that's too large for the library is refused, and not cut down" {
+  var network = Network {}
+  expect network.add_spare(source, 1 << 32) fails TooLarge {}
 }
 
 // The model is written from SPEC.md, and calls none of the program's code.
@@ -98,7 +110,7 @@ fn model_cost(quantities: [Int], ratios: [Int], old_cells: Table, cells: Table) 
 fn expect_best_table(quantities: [Int], ratios: [Int]) {
   order = order_of(quantities, ratios)
   old_cells = old_table(order.quantities, order.ratios)
-  cells = rebalance(order, old_cells)
+  cells = rebalance_by_flow(order, old_cells)
   tables = model_tables(quantities, ratios)
   expect tables.has(cells)
   expect model_cost(quantities, ratios, old_cells, cells)
@@ -130,7 +142,7 @@ test "any old table is mended by moving the fewest pieces" (seed: u64) {
   quantities = random_numbers(edit rng, 3, below: 12)
   ratios = random_numbers(edit rng, 3, below: 4) + [1]
   old_cells = quantities.map(_ => ratios.map(_ => Pieces(rng.below(5))))
-  cells = rebalance(order_of(quantities, ratios), old_cells)
+  cells = rebalance_by_flow(order_of(quantities, ratios), old_cells)
   tables = model_tables(quantities, ratios)
   expect tables.has(cells)
   expect model_cost(quantities, ratios, old_cells, cells).0
@@ -201,7 +213,7 @@ test "a larger order gets the best of its balanced tables" (seed: u64) {
   ratios = random_numbers(edit rng, size_count, below: largest) + [1]
   order = order_of(quantities, ratios)
   old_cells = old_table(order.quantities, order.ratios)
-  cells = rebalance(order, old_cells)
+  cells = rebalance_by_flow(order, old_cells)
   expect model_balances(quantities, ratios, cells)
   expect not model_can_improve(quantities, ratios, old_cells, cells)
 }
@@ -216,7 +228,7 @@ test "a larger old table that's rounded at random gets the best table too" (seed
     Pieces(roundings[rng.below(roundings.size)])
   }))
 
-  cells = rebalance(order_of(quantities, ratios), old_cells)
+  cells = rebalance_by_flow(order_of(quantities, ratios), old_cells)
   expect model_balances(quantities, ratios, cells)
   expect not model_can_improve(quantities, ratios, old_cells, cells)
 }

@@ -1,0 +1,26 @@
+import random
+import ./helpers { order_of }
+import ./rules { is_balanced }
+
+// Splitting each color by itself would give every odd piece to the second size.
+test "odd pieces are shared among the sizes" {
+  expect balanced_table(order_of([1, 3, 5, 7], [1, 1])) == [[1, 0], [2, 1], [2, 3], [3, 4]]
+}
+
+test "the largest numbers, and none at all, get a table" {
+  most = Int.max_value()
+  order = order_of(
+    each([0], [most], [most - 5, 5], [most / 2, most / 2]),
+    each([1], [0, most], [most - 1, 1], [most / 3, most / 3, most / 3]),
+  )
+
+  expect is_balanced(order, balanced_table(order))
+}
+
+test "a random order gets a table" (seed: u64) {
+  var rng = random.new(seed)
+  largest = [3, 30, 100_000][rng.below(3)]
+  quantities = List.filled_by(1 + rng.below(20), _ => rng.below(largest))
+  order = order_of(quantities, List.filled_by(rng.below(10), _ => rng.below(largest)) + [1])
+  expect is_balanced(order, balanced_table(order))
+}
