@@ -59,11 +59,7 @@ fn within_shares(order: Order, take cells: Table) -> Table {
   claim fits(order, result)
 
   for color, quantity in order.quantities {
-    invariant fits(order, cells)
-
     for size in 0..order.ratios.size {
-      invariant fits(order, cells)
-
       allowed = share(order, quantity, size)
       cells[color][size] = cells[color][size].clamp(allowed.low, allowed.high)
     }
@@ -96,8 +92,6 @@ fn shift_pieces(order: Order, take cells: Table) -> Table {
 
     network.add_spare(color_nodes[color], quantity - color_total(cells, color))
     for size in 0..order.ratios.size {
-      invariant every flip in flips { is_in_range(flip, order, network) }
-
       allowed = share(order, quantity, size)
       if allowed.low == allowed.high { continue }
       (pieces, from, to) = if cells[color][size] == allowed.low {
@@ -115,7 +109,6 @@ fn shift_pieces(order: Order, take cells: Table) -> Table {
   // pool, and a size whose share has a fraction can hold one of them.
   var left_over = order.total_pieces
   for size, node in size_nodes {
-    invariant every flip in flips { is_in_range(flip, order, network) }
     invariant left_over * order.ratio_total >= order.total_pieces * order.ratios[size..].sum()
 
     allowed = share(order, order.total_pieces, size)
@@ -127,8 +120,6 @@ fn shift_pieces(order: Order, take cells: Table) -> Table {
   network.add_spare(pool, -left_over)
   flows = network.cheapest_flows()
   for flip in flips {
-    invariant fits(order, cells)
-
     if flows[flip.edge] == 1 { cells[flip.color][flip.size] = flip.pieces }
   }
 

@@ -36,6 +36,7 @@ pub fn even_out(take errors: Errors, size_count: Size, piece: Int) -> Errors {
   claim every size in 0..size_count { -piece < size_error(result, size) < piece }
 
   loop {
+    // Each chain leaves the colors and the cells right, and brings the sizes closer.
     invariant rows_balance(errors, size_count, piece) and is_rerounded(errors, old errors, piece)
     decreases imbalance(errors, size_count)
 
@@ -156,8 +157,6 @@ fn follow_chain(edit errors: Errors, links: [Link?], start: Size, end: Size, shi
 
   var at = end
   while at != start {
-    invariant rows_balance(errors, links.size, shift.abs())
-    invariant is_rerounded(errors, old errors, shift.abs())
     invariant leads_back(errors, links, start, at, shift)
     invariant has_moved(errors, old errors, links.size, at, end, shift)
     decreases rank_of(links, at)

@@ -20,19 +20,11 @@ pub fn balanced_table(order: Order) -> Table {
     errors.push(split_errors(order, quantity))
   }
 
-  spec before = errors
   evened = even_out(errors, order.ratios.size, order.ratio_total)
-  prove every color, row in evened { is_whole(order, order.quantities[color], row) } by {
-    stays_whole(order, order.quantities[color], before[color], row)
-  }
+  prove every color, row in evened { is_whole(order, order.quantities[color], row) }
 
   var cells: Table = []
-  for color, quantity in order.quantities {
-    invariant cells.size == color
-    invariant every at, row in cells { has_errors(order, order.quantities[at], row, evened[at]) }
-
-    cells.push(cells_with(order, quantity, evened[color]))
-  }
+  for color, quantity in order.quantities { cells.push(cells_with(order, quantity, evened[color])) }
 
   proof small_errors_balance(order, cells, evened)
   cells
@@ -90,15 +82,6 @@ spec fn has_errors(order: Order, quantity: Int, row: [Pieces], errors: [Int]) ->
   }
 }
 
-proof fn stays_whole(order: Order, quantity: Int, before: [Int], after: [Int]) {
-  require is_whole(order, quantity, before), after.size == before.size
-  require every size, was in before {
-    after[size] == was or (after[size] - was).abs() == order.ratio_total
-  }
-
-  claim is_whole(order, quantity, after)
-}
-
 proof fn small_errors_balance(order: Order, cells: Table, errors: Errors) {
   require cells.size == order.quantities.size, errors.size == cells.size
   require every color, row in cells {
@@ -112,7 +95,6 @@ proof fn small_errors_balance(order: Order, cells: Table, errors: Errors) {
 
   claim balances(order, cells)
 
-  prove cells_are_rounded(order, cells)
   prove every color, quantity in order.quantities { cells[color].sum() == quantity } by {
     row_error(cells[color], errors[color], order.ratios, quantity, order.ratio_total)
   }

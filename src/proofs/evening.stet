@@ -69,8 +69,6 @@ spec fn reached_total(errors: Errors, is_reached: [Bool]) -> Int {
 proof fn closed_row_has_no_spare(row: [Int], is_reached: [Bool], shift: Int) {
   require row.size == is_reached.size, row.sum() == 0, is_closed(row, is_reached, shift)
   claim not gives(reached_error(row, is_reached), shift)
-
-  prove range_list(0, row.size).sum(size => row[size]) == row.sum()
 }
 
 proof fn reached_by_color(errors: Errors, is_reached: [Bool]) {
@@ -104,7 +102,7 @@ proof fn some_move_leaves(errors: Errors, is_reached: [Bool], start: Int, shift:
     size => if size == start { 0 } else { if_reached(size_error(errors, size), is_reached, size) },
   )
 
-  prove gives(reached_total(errors, is_reached), shift) by { cases shift > 0 }
+  prove gives(reached_total(errors, is_reached), shift)
   reached_by_color(errors, is_reached)
   prove every row in errors {
     if is_closed(row, is_reached, shift) { not gives(reached_error(row, is_reached), shift) }
