@@ -19,6 +19,7 @@ test "the allowance is exact" { expect cutting_table([[100]], 10) == [[110]] }
 test "a cutting quantity that's too large to count is refused" {
   expect cutting_table([[Int.max_value()]], 0) == [[Int.max_value()]]
   expect cutting_table([[Int.max_value()]], 0.01) fails TooManyPieces {}
+  expect cutting_table([[1, 1], [1, Int.max_value()]], 0.01) fails TooManyPieces {}
 }
 
 test "an exception in the module is a failure that has its message" {

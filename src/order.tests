@@ -15,6 +15,31 @@ test "a spreadsheet's export is read" {
   expect order.colors == ["Red, dark"] and order.quantities == [7] and order.sizes == ["Größe 38"]
 }
 
+data Line { is_color: Bool, amount: u32, is_padded: Bool, follows_blank_row: Bool }
+
+test "every line is read as it was written, however the kinds are mixed" (lines: List<Line>) {
+  var text = copy header
+  var colors = List<(Text, Int)>(), sizes = List<(Text, Int)>()
+  for at, line in lines {
+    kind = if line.is_color { "color" } else { "size" }
+    if line.follows_blank_row { text.add(",,\n") }
+    if line.is_padded {
+      text.add(" {kind} , n{at}\u{a0}, 00{line.amount} \r\n")
+    } else {
+      text.add("{kind},n{at},{line.amount}\n")
+    }
+
+    edit written = if line.is_color { colors } else { sizes }
+    written.push(("n{at}", line.amount))
+  }
+
+  order = Order.parse("{text}color,last,7\nsize,last,9")
+  expect order.colors == colors.map(color => color.0) + ["last"]
+  expect order.quantities == colors.map(color => color.1) + [7]
+  expect order.sizes == sizes.map(size => size.0) + ["last"]
+  expect order.ratios == sizes.map(size => size.1) + [9]
+}
+
 test "a color and a size may have the same name" {
   expect Order.parse("{header}color,10,5\nsize,10,1").sizes == ["10"]
 }
@@ -31,11 +56,16 @@ fn expect_refused(text: Str, line: Int?, problem: Problem) {
 test "a bad line is refused by its number" {
   (row, problem) = each(
     ("shade,Red,1", Problem.unknown_kind),
+    (",Red,1", Problem.unknown_kind),
+    (",,1", Problem.unknown_kind),
+    ("color,,", Problem.blank_name),
     ("color, ,1", Problem.blank_name),
+    ("color,\u{a0},1", Problem.blank_name),
     ("color,NAVY ,1", Problem.repeated_name),
     ("size,m,1", Problem.repeated_name),
     ("color,Red,", Problem.bad_amount),
     ("color,Red,-1", Problem.bad_amount),
+    ("color,Red,+1", Problem.bad_amount),
     ("size,L,1.5", Problem.bad_amount),
     ("color,Red,\"1,000\"", Problem.bad_amount),
     ("color,Red,9223372036854775808", Problem.too_large),
@@ -44,6 +74,10 @@ test "a bad line is refused by its number" {
   )
 
   expect_refused("{header}color,Navy,1\n\nsize,M,1\n{row}\n", 5, problem)
+}
+
+test "a name is repeated whatever its capitals, in any alphabet" {
+  expect_refused("{header}color,Écru,1\ncolor,éCRU,2\nsize,M,1\n", 3, :repeated_name)
 }
 
 test "an order needs a header, a color and a ratio" {
