@@ -8,39 +8,39 @@ import ./rules { Share, balances, color_total, fits, is_rounded_share, share, si
 
 type Rows = List<List<Text>>
 
-// A title, and the table below it, if there is one. Its first `label_count` columns are words.
-data Section { title: Text, rows: Rows = [], label_count: Int = 1 }
+// The body is already lined up, since rows of cells take several times the memory of their text.
+data Section { title: Text, body: Text = "" }
 
 pub fn text(comparison: Comparison) -> Text {
-  sections(comparison).map(section => section.text()).join("\n")
+  sections(comparison).map(section => "{section.title}\n{section.body}").join("\n")
 }
 
 fn sections(comparison: Comparison) -> List<Section> {
   claim result.size == if balances(comparison.order, comparison.old_cells) { 3 } else { 5 }
   claim result[0].title == "New table"
-    and result[0].rows == grid_rows(comparison.order, comparison.new_cells)
+    and result[0].body == aligned(grid_rows(comparison.order, comparison.new_cells), 1)
   claim result[1].title.starts_with("New cutting")
-    and result[1].rows == grid_rows(comparison.order, comparison.new_cut)
+    and result[1].body == aligned(grid_rows(comparison.order, comparison.new_cut), 1)
 
   // The report only says that the old table is kept if it balances.
   claim if balances(comparison.order, comparison.old_cells) {
-    result[2].title == "The old table already balances, so it's kept." and result[2].rows == []
+    result[2].title == "The old table already balances, so it's kept." and result[2].body == ""
   } else {
     result[2].title.starts_with("Old cutting")
-      and result[2].rows == grid_rows(comparison.order, comparison.old_cut)
+      and result[2].body == aligned(grid_rows(comparison.order, comparison.old_cut), 1)
       and result[3].title.starts_with("Surpluses and shortages")
-      and result[3].rows == difference_rows(comparison)
+      and result[3].body == aligned(difference_rows(comparison), 2)
       and result[4].title.starts_with("Totals that the old table missed")
-      and result[4].rows == miss_rows(comparison)
+      and result[4].body == aligned(miss_rows(comparison), 2)
   }
 
   order = comparison.order
   allowance = "{comparison.allowance.text().without_trailing_zeros()}% allowance"
   var found: List<Section> = [
-    Section { title: "New table", rows: grid_rows(order, comparison.new_cells) },
+    Section { title: "New table", body: aligned(grid_rows(order, comparison.new_cells), 1) },
     Section {
       title: "New cutting quantities, with {allowance}",
-      rows: grid_rows(order, comparison.new_cut),
+      body: aligned(grid_rows(order, comparison.new_cut), 1),
     },
   ]
 
@@ -51,26 +51,20 @@ fn sections(comparison: Comparison) -> List<Section> {
 
   found.push(Section {
     title: "Old cutting quantities, with {allowance}",
-    rows: grid_rows(order, comparison.old_cut),
+    body: aligned(grid_rows(order, comparison.old_cut), 1),
   })
 
   found.push(Section {
     title: "Surpluses and shortages in the old cut",
-    rows: difference_rows(comparison),
-    label_count: 2,
+    body: aligned(difference_rows(comparison), 2),
   })
 
   found.push(Section {
     title: "Totals that the old table missed, before the allowance",
-    rows: miss_rows(comparison),
-    label_count: 2,
+    body: aligned(miss_rows(comparison), 2),
   })
 
   found
-}
-
-fn Section.text(self) -> Text {
-  if @rows.is_empty() { "{@title}\n" } else { "{@title}\n{aligned(@rows, @label_count)}" }
 }
 
 // Shows a table with each color's total on the right, and each size's below.
