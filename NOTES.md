@@ -23,6 +23,10 @@
 - The old module rounds a cell to the nearest piece, and a half goes up.
 - Of the tables that change the fewest cells, the command takes one whose changed cells are closest
   to their exact shares, in thousandths of a piece. Any tie that's left goes the same way each run.
+- If the search for the fewest changes gives no balanced table, as on an order of over a billion
+  cells, another balanced table is printed, with no warning. It may change more cells than needed.
+- If the Python module exits, or returns anything but whole pieces, a trace may come before the
+  message.
 - A surplus or a shortage in a cell is the old cutting quantity against the new one. A size's missed
   total is counted from the nearer of its two right totals.
 - Colors and sizes are shown in the order that they're listed in.

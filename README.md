@@ -53,23 +53,41 @@ It exits with 0 after a report, 1 for a mistake in the order, 2 for a wrong opti
 can't be read, 3 if output was lost, and 4 if the Python module fails or gives an unusable answer.
 
 ## How sure it is
+The proofs start from the order as it was read, and end at the report's cells. They assume that
+memory doesn't run out, and they don't say that Python answers.
+
 **Proved,** for every order and whatever Python returns:
-- An old table that already balances is kept.
+- In the new table, every color adds up to its ordered quantity, and every size total and every cell
+  is its exact share rounded up or down. So the table's total is the order's, and a size whose ratio
+  is 0 gets nothing.
+- Every order gets such a table, as long as the graph library's least-cost flow returns. That flow's
+  table is checked on every run. If it didn't balance, a slower search (src/fallback.stet) would
+  take over, and that's proved to end with one that does. Outside the library, the shifting can't
+  panic.
+- An old table that already balances is kept, and the report says that it's kept only then.
 - The old table and both sets of cutting quantities are the Python module's own answers, for this
   order and this allowance.
-- The comparison has each cell whose cutting quantity differs, once and with the right amount, and
-  no other cell.
+- The report has a row for each cell whose cutting quantity differs, once, and for no other cell.
+  The row has the right names and quantities, with the amount under Surplus or Shortage as it should
+  be, and the Total row has the sum of each.
+- It has a row for each color or size total that the old table missed, with the right amount in the
+  right column, and for no other.
+- Each table has its own cells and their totals, and is under its own title.
 
 **Checked on every run,** by checks that are proved to be right and never to be skipped. If one
-fails, the program stops without a report.
-- Every color adds up to its ordered quantity, and every size total and every cell is its exact
-  share rounded up or down. It's proved to follow that the table's total is the order's, and that a
-  size whose ratio is 0 gets nothing.
+fails, the program exits with 4 and no report.
+- Python's tables have one cell for each color and size.
 - No cell is cut short of the pieces that it needs.
 
 **Only tested:**
-- That the shifting finds a balanced table for every order, and changes the fewest cells. It's
-  compared with a search of all tables on small orders, and its tables are checked on orders of up to
-  1,000 colors and 50 sizes, which take about a second.
+- That the library's flow returns, without a panic, and that its table balances and changes the
+  fewest cells. That's compared with a list of all tables on small orders, and with a search for a
+  better table on orders of up to 1,000 colors and 50 sizes, which take about a second. Which of the
+  tables with the fewest changes it takes is tested up to 40 colors and 20 sizes. The slower search
+  doesn't try for the fewest, and no order is known to need it.
 - The Python module's rounding and allowance.
-- Reading the order, and printing the report, including its totals and its list of missed totals.
+- Reading the order and the options.
+- Lining up the report's cells, joining its sections, and the percentage in its titles. The whole
+  report is compared with a plain model's on generated orders.
+- The messages and exit codes. For 4, the built program is run with a Python module that raises,
+  exits, can't load or gives an unusable answer.
