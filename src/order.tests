@@ -15,6 +15,18 @@ test "a spreadsheet's export is read" {
   expect order.colors == ["Red, dark"] and order.quantities == [7] and order.sizes == ["Größe 38"]
 }
 
+test "a line of spaces is a blank row" {
+  expect Order.parse("{header}color,Navy,5\nsize,M,1\n \n").quantities == [5]
+}
+
+test "a spreadsheet may have a blank row above the header" {
+  expect Order.parse(",,\n{header}color,Navy,5\nsize,M,1\n").quantities == [5]
+}
+
+test "a quoted cell may have spaces around it" {
+  expect Order.parse("{header}color, \"Red, dark\" , 7\nsize, M, 1\n").colors == ["Red, dark"]
+}
+
 data Line { is_color: Bool, amount: u32, is_padded: Bool, follows_blank_row: Bool }
 
 test "every line is read as it was written, however the kinds are mixed" (lines: List<Line>) {
