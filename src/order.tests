@@ -52,6 +52,60 @@ test "every line is read as it was written, however the kinds are mixed" (lines:
   expect order.ratios == sizes.map(size => size.1) + [9]
 }
 
+type Padding = no_padding | space | tab | several
+
+fn padded(text: Str, padding: Padding) -> Text {
+  spaces = match padding {
+    :no_padding => ""
+    :space => " "
+    :tab => "\t"
+    :several => " \t "
+  }
+
+  "{spaces}{text}{spaces}"
+}
+
+data CellLayout { is_quoted: Bool, inside: Padding, outside: Padding }
+data RowLayout { blank_rows_above: List<List<CellLayout>>, cells: [CellLayout; 3], has_cr: Bool }
+
+fn CellLayout.write(self, cell: Str) -> Text {
+  inside = padded(cell, @inside)
+  needs_quotes = cell.has(',') or cell.has('"')
+  padded(
+    if @is_quoted or needs_quotes { "\"{inside.replace("\"", "\"\"")}\"" } else { inside },
+    @outside,
+  )
+}
+
+fn RowLayout.write(self, row: [Str]) -> Text {
+  line_end = if @has_cr { "\r\n" } else { "\n" }
+  var text = ""
+  for blank in @blank_rows_above {
+    text.add("{blank.map(cell => cell.write("")).join(",")}{line_end}")
+  }
+
+  "{text}{List.filled_by(3, at => @cells[at].write(row[at])).join(",")}{line_end}"
+}
+
+test "blank rows and spaces change nothing but the line numbers, wherever they are" (
+  layouts: [RowLayout; 5],
+  has_byte_order_mark: Bool,
+) {
+  var text = ""
+  if has_byte_order_mark { text.add("\u{feff}") }
+  text.add(layouts[0].write(["kind", "name", "amount"]))
+  text.add(layouts[1].write(["color", "Red, dark", "7"]))
+  text.add(layouts[2].write(["size", "32\"", "2"]))
+  text.add(layouts[3].write(["color", "Sky Blue", "5"]))
+
+  order = Order.parse(text + layouts[4].write(["", "", ""]))
+  expect order.colors == ["Red, dark", "Sky Blue"] and order.quantities == [7, 5]
+  expect order.sizes == ["32\""] and order.ratios == [2]
+
+  text.add(layouts[4].write(["size", "M", "two"]))
+  expect_refused(text, text.count("\n"), :bad_amount)
+}
+
 test "a color and a size may have the same name" {
   expect Order.parse("{header}color,10,5\nsize,10,1").sizes == ["10"]
 }
