@@ -32,6 +32,8 @@
 - Colors and sizes are shown in the order that they're listed in.
 - A color or a size may have an amount of 0, but an order needs a color, and a size that's above 0.
 - A name can't be blank, or be used for two colors or two sizes, whatever its capitals.
-- Blank rows, spaces around a cell, and capitals in the header or the kind are ignored.
+- Blank rows, spaces around a cell, and capitals in the header or the kind are ignored. A blank row
+  may have any number of cells, and may come above the header. Outside a cell's quotes, only plain
+  spaces and tabs are allowed.
 - An order is refused if its quantities or its ratio add up to 2^63 or more, or if a cell reaches
   that with its allowance.

@@ -50,20 +50,30 @@ fn Tally.add(edit self, name: Str, digits: Str) {
   @total = total
 }
 
+// Returns the trimmed cells of the next row that isn't blank. A blank row can have any number of
+// cells, since a spreadsheet saves one as ",," and a person may type one as a space.
+fn next_row(edit reader: csv.Reader) -> List<Text>? {
+  while reader.next() {
+    cells = reader.row.map(cell => copy unicode.trim(cell))
+    if cells.any(cell => not cell.is_empty()) { return cells }
+  }
+
+  none
+}
+
 // Reads rows such as "color,Navy,100" and "size,M,2", below the header "kind,name,amount".
 pub fn Order.parse(text: Str) -> Order {
-  var reader = csv.named_reader(text, ',')
-  if reader.names.map(name => unicode.name_key(name)) != ["kind", "name", "amount"] {
+  strict_text = csv.repair(text, ',', csv.Leniency { trim_around_quotes: true })
+  var reader = csv.reader(strict_text, ',')
+  header = next_row(edit reader) else []
+  if header.map(name => unicode.name_key(name)) != ["kind", "name", "amount"] {
     fail InvalidOrder { line: none, problem: :wrong_header }
   }
 
   var colors = Tally {}, sizes = Tally {}
-  while reader.next() {
+  while next_row(edit reader) is some(cells) {
     line = reader.line
-    cells = reader.row.map(cell => copy unicode.trim(cell))
-    if cells.all(cell => cell.is_empty()) { continue }  // A spreadsheet saves a blank row as ",,".
-
-    [kind_name, name, digits] = cells else panic("the reader refuses a row unlike the header")
+    [kind_name, name, digits] = cells else fail csv.ParseError { line, kind: :wrong_cell_count }
     kind = Kind.from_name(kind_name.lower_ascii())
       else fail InvalidOrder { line, problem: :unknown_kind }
     edit tally = if kind is :color { colors } else { sizes }
