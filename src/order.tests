@@ -146,6 +146,20 @@ test "a name is repeated whatever its capitals, in any alphabet" {
   expect_refused("{header}color,Écru,1\ncolor,éCRU,2\nsize,M,1\n", 3, :repeated_name)
 }
 
+test "a Turkish name is repeated in capitals" {
+  expect_refused("{header}color,Kırmızı,1\ncolor,KIRMIZI,1\nsize,M,1\n", 3, :repeated_name)
+  expect_refused("{header}color,Mavi,1\ncolor,MAVİ,1\nsize,M,1\n", 3, :repeated_name)
+}
+
+test "a pasted name is repeated if it only differs in what can't be seen" {
+  pasted = each("Sky\u{a0}Blue", "Sky Blue\u{200b}", "\u{200e}Sky Blue")
+  expect_refused("{header}color,Sky Blue,1\ncolor,{pasted},1\nsize,M,1\n", 3, :repeated_name)
+}
+
+test "a name that can't be seen is blank" {
+  expect_refused("{header}color,\u{200b},1\nsize,M,1\n", 2, :blank_name)
+}
+
 test "an order needs a header, a color and a ratio" {
   expect_refused("", none, :wrong_header)
   expect_refused("color,Navy,1\nsize,M,2\n", none, :wrong_header)
