@@ -1,3 +1,5 @@
+import random
+
 const header = "kind,name,amount\n"
 
 test "colors and sizes keep the order that they're listed in" {
@@ -158,6 +160,73 @@ test "a pasted name is repeated if it only differs in what can't be seen" {
 
 test "a name that can't be seen is blank" {
   expect_refused("{header}color,\u{200b},1\nsize,M,1\n", 2, :blank_name)
+}
+
+// Each row has the ways to type one letter, which a reader wouldn't take for any other row's.
+const letters: List<List<Text>> = [
+  ["e", "E"],
+  ["é", "É", "e\u{301}", "E\u{301}"],
+  ["i", "I", "ı", "İ", "I\u{307}"],
+  ["í", "Í"],
+  ["ş", "Ş"],
+  ["σ", "ς", "Σ"],
+  ["ж", "Ж"],
+  ["紺"],
+  ["2"],
+]
+
+const gaps: List<Text> = [" ", "  ", "\t", "\n", "\u{a0}", "\u{3000}", " \u{200b} "]
+const unseen: List<Text> = ["", "", "", "\u{ad}", "\u{200b}", "\u{200e}", "\u{2060}", "\u{feff}"]
+
+fn pick(edit rng: random.Rng, choices: [Text]) -> Text { choices[rng.below(choices.size)] }
+
+// A name is a list of words, and a word is a list of rows of `letters`.
+fn random_name(edit rng: random.Rng) -> List<List<Int>> {
+  List.filled_by(rng.below(3), _ => List.filled_by(1 + rng.below(2), _ => rng.below(letters.size)))
+}
+
+fn typed(edit rng: random.Rng, name: [List<Int>]) -> Text {
+  var text = pick(edit rng, unseen)
+  for at, word in name {
+    if at > 0 or rng.below(2) == 0 { text.add(pick(edit rng, gaps)) }
+    for letter in word {
+      text.add(pick(edit rng, letters[letter]) + pick(edit rng, unseen))
+    }
+  }
+
+  if rng.below(2) == 0 { text.add(pick(edit rng, gaps) + pick(edit rng, unseen)) }
+  text
+}
+
+test "names are refused just when a reader would find one blank, or both the same" (seed: u64) {
+  var rng = random.new(seed)
+  for _ in 0..20 {
+    kind = pick(edit rng, ["color", "size"])
+    first = random_name(edit rng)
+    second = if rng.below(2) == 0 { first } else { random_name(edit rng) }
+    above = "{header}color,Navy,1\nsize,M,1\n{kind},\"{typed(edit rng, first)}\",1\n"
+    text = "{above}{kind},\"{typed(edit rng, second)}\",1\n"
+    if first.is_empty() {
+      expect_refused(text, 4, :blank_name)
+    } else if second.is_empty() {
+      expect_refused(text, above.count("\n") + 1, :blank_name)
+    } else if second == first {
+      expect_refused(text, above.count("\n") + 1, :repeated_name)
+    } else {
+      order = Order.parse(text)
+      expect order.total_pieces + order.ratio_total == 4
+    }
+  }
+}
+
+test "every letter in Unicode is the same name as its capital" {
+  for code in 0..=0x10ffff {
+    letter = Char.of(u32(code)) else continue
+    if not unicode.is_letter(letter) { continue }
+    capital = unicode.upper("{letter}")
+    if capital == "{letter}" { continue }
+    expect_refused("{header}color,{letter},1\ncolor,{capital},1\nsize,M,1\n", 3, :repeated_name)
+  }
 }
 
 test "an order needs a header, a color and a ratio" {
