@@ -31,7 +31,8 @@
   total is counted from the nearer of its two right totals.
 - Colors and sizes are shown in the order that they're listed in.
 - A color or a size may have an amount of 0, but an order needs a color, and a size that's above 0.
-- A name can't be blank, or be used for two colors or two sizes, whatever its capitals.
+- A name can't be blank, or be used for two colors or two sizes, whatever its capitals, its
+  invisible characters or the spaces between its words. Turkish ı and İ count as i.
 - Blank rows, spaces around a cell, and capitals in the header or the kind are ignored. A blank row
   may have any number of cells, and may come above the header. Outside a cell's quotes, only plain
   spaces and tabs are allowed.

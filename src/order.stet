@@ -29,6 +29,17 @@ pub data InvalidOrder { line: Int?, problem: Problem }
 
 type Kind = color | size
 
+// Returns the same key for names that a reader would take for one, and "" for one that looks blank.
+fn key_of(name: Str) -> Text {
+  var visible = ""
+  for char in name.chars {
+    if not unicode.is_default_ignorable(char) { visible.push_char(char) }
+  }
+
+  // Turkish pairs ı with I and i with İ. The order's language isn't known, so all four are one.
+  unicode.name_key(unicode.words(visible).join(" ")).replace("ı", "i").replace("i\u{307}", "i")
+}
+
 // The lines of one kind that have been read so far.
 type Tally {
   names: List<Text> = [],
@@ -39,11 +50,12 @@ type Tally {
   claim @names.size == @amounts.size and @total == @amounts.sum()
 
 fn Tally.add(edit self, name: Str, digits: Str) {
-  if name.is_empty() { fail Problem.blank_name }
+  key = key_of(name)
+  if key.is_empty() { fail Problem.blank_name }
   if digits.is_empty() or not digits.bytes.all(byte => byte.is_digit()) { fail Problem.bad_amount }
   amount = digits.to_int() else fail Problem.too_large
   total = @total.checked_add(amount) else fail Problem.too_large
-  if not @name_keys.add(unicode.name_key(name)) { fail Problem.repeated_name }
+  if not @name_keys.add(key) { fail Problem.repeated_name }
 
   @names.push(name)
   @amounts.push(amount)
