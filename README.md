@@ -54,38 +54,40 @@ can't be read, 3 if output was lost, and 4 if the Python module fails or gives a
 
 ## How sure it is
 The proofs start from the order as it was read, and end at the report's cells. They assume that
-memory doesn't run out, and they don't say that Python answers.
+memory doesn't run out. They say that a report is right, but not that one is printed.
 
 **Proved,** for every order and whatever Python returns:
 - In the new table, every color adds up to its ordered quantity, and every size total and every cell
   is its exact share rounded up or down. So the table's total is the order's, and a size whose ratio
   is 0 gets nothing.
-- Every order gets such a table, as long as the graph library's least-cost flow returns. That flow's
-  table is checked on every run. If it didn't balance, a slower search (src/fallback.stet) would
-  take over, and that's proved to end with one that does. Outside the library, the shifting can't
-  panic.
+- Any old table can be shifted into such a table, as long as the graph library's least-cost flow
+  returns. That flow's table is checked on every run. If it didn't balance, a slower search
+  (src/fallback.stet) would take over, and that's proved to end with one that does. Outside the
+  library, the shifting can't panic.
 - An old table that already balances is kept, and the report says that it's kept only then.
-- The old table and both sets of cutting quantities are the Python module's own answers, for this
-  order and this allowance.
-- The report has a row for each cell whose cutting quantity differs, once, and for no other cell.
-  The row has the right names and quantities, with the amount under Surplus or Shortage as it should
-  be, and the Total row has the sum of each.
+- The old table and both sets of cutting quantities are Python's own answers, for this order and
+  this allowance.
+- Unless the old table is kept, the report has a row for each cell whose cutting quantity differs,
+  once, and for no other cell. The row has the right names and quantities, with the amount under
+  Surplus or Shortage as it should be, and the Total row has the sum of each.
 - It has a row for each color or size total that the old table missed, with the right amount in the
   right column, and for no other.
 - Each table has its own cells and their totals, and is under its own title.
 
-**Checked on every run,** by checks that are proved to be right and never to be skipped. If one
-fails, the program exits with 4 and no report.
+**Checked on every run.** It's proved that no report is printed unless these hold. If one doesn't,
+the program exits with 4.
 - Python's tables have one cell for each color and size.
 - No cell is cut short of the pieces that it needs.
 
 **Only tested:**
+- That a good order gets its report: the checks above let good answers through, and nothing panics
+  as the report is made.
 - That the library's flow returns, without a panic, and that its table balances and changes the
   fewest cells. That's compared with a list of all tables on small orders, and with a search for a
   better table on orders of up to 1,000 colors and 50 sizes, which take about a second. Which of the
   tables with the fewest changes it takes is tested up to 40 colors and 20 sizes. The slower search
   doesn't try for the fewest, and no order is known to need it.
-- The Python module's rounding and allowance.
+- The Python module's rounding and allowance, and src/factory.py, which passes the calls to it.
 - Reading the order and the options.
 - Lining up the report's cells, joining its sections, and the percentage in its titles. The whole
   report is compared with a plain model's on generated orders.
