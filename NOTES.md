@@ -5,9 +5,19 @@
   to each cell and rounds up to a whole piece, and the command uses 3% unless it's told otherwise.
 - **Do the totals have to hold after the allowance too?** They're taken to hold before it. The
   allowance is rounded up in each cell, so a color's cutting total can be more than its ordered
-  quantity plus the percentage.
+  quantity plus the percentage. At 3%, 12 shirts in six sizes are cut as 18.
 - **Which table, when several balance?** SPEC.md only says that a balanced old table is kept. The
-  command changes the fewest cells, so that it reports no surplus or shortage that it needn't.
+  command changes the fewest cells, so that it reports no surplus or shortage that it needn't. If the
+  old module were changed to leave a cell a piece or more from its share, the command would move the
+  fewest pieces, which can change more cells.
+- **Should a color or a size named Total be refused?** It's read like any other. So a spreadsheet's
+  subtotal row, such as `color,Total,880`, doubles the order, and the table has two Total rows.
+- **Should an order state its own total?** It doesn't, so a file that's cut short after a size's row
+  can be read as a whole order with fewer sizes.
+- **Should the slower search give a warning?** It gives none, and no known order needs it. If a
+  later bug set it off, the table would balance, but examples/shirts.csv would show 6 surpluses and
+  shortages where 2 are enough.
+- **Should the Python module have a time limit?** It has none, so if it hangs, the command does too.
 
 ## Rules that must always hold
 1. Every color adds up to the quantity that the buyer ordered.
