@@ -93,6 +93,76 @@ test "a bad order is refused with 1" with scenarios {
   })
 }
 
+fn total_refusal(line: Int) -> CommandResult {
+  refusal(1, "line {line}: a total isn't a color or a size, so remove this row")
+}
+
+const header = "kind,name,amount\n"
+const colors = "color,Navy,500\ncolor,White,248\ncolor,Red,132\n"
+const sizes = "size,S,1\nsize,M,3\nsize,L,5\nsize,XL,2\n"
+
+test "a spreadsheet's total row is refused with 1" with scenarios {
+  with_tool(() => {
+    write_file("order.csv", "{header}{colors}color,Total,880\n{sizes}")
+    expect run_command("order.csv") == total_refusal(5)
+    expect run_command("", input: "{header}{colors}{sizes}size,TOTAL,11\n") == total_refusal(9)
+    expect run_command("", input: "{header},,\ncolor, \" Grand\u{a0} total\" ,0\n{colors}{sizes}")
+      == total_refusal(3)
+    expect run_command("", input: "{header}{colors}size,S,40\nsize,M,60\nsize,Sub-Total,100%\n")
+      == total_refusal(7)
+  })
+}
+
+test "a mistake above a total row is the one that's reported" with scenarios {
+  order = "{header}color,Navy,500\ncolor,White,many\ncolor,Subtotal,500\n{sizes}"
+  with_tool(() => {
+    expect run_command("", input: order)
+      == refusal(1, "line 3: the amount has to be a whole number, 0 or more, in plain digits")
+  })
+}
+
+test "Total Eclipse is a real color" with scenarios {
+  expected = """
+    New table
+    Color           S    M    L   XL  Total
+    Total Eclipse  46  136  227   91    500
+    White          22   68  113   45    248
+    Red            12   36   60   24    132
+    Total          80  240  400  160    880
+
+    New cutting quantities, with 3% allowance
+    Color           S    M    L   XL  Total
+    Total Eclipse  48  141  234   94    517
+    White          23   71  117   47    258
+    Red            13   38   62   25    138
+    Total          84  250  413  166    913
+
+    Old cutting quantities, with 3% allowance
+    Color           S    M    L   XL  Total
+    Total Eclipse  47  141  234   94    516
+    White          24   71  117   47    259
+    Red            13   38   62   25    138
+    Total          84  250  413  166    913
+
+    Surpluses and shortages in the old cut
+    Color          Size  Old  New  Surplus  Shortage
+    Total Eclipse  S      47   48                  1
+    White          S      24   23        1
+    Total                                1         1
+
+    Totals that the old table missed, before the allowance
+    Kind   Name           Ordered  Old  Surplus  Shortage
+    Color  Total Eclipse      500  499                  1
+    Color  White              248  249        1
+
+    """
+
+  order = "{header}{colors.replace("Navy", "Total Eclipse")}{sizes}"
+  with_tool(() => {
+    expect run_command("", input: order) == CommandResult { stdout: expected }
+  })
+}
+
 test "a bad command line is refused with 2" with scenarios {
   with_tool(() => {
     expect run_command("x") == refusal(2, "\"x\": no such file or folder")
