@@ -13,11 +13,14 @@ pub type Order {
 }
   claim @colors.size == @quantities.size and @total_pieces == @quantities.sum()
   claim @sizes.size == @ratios.size and @ratio_total == @ratios.sum() and @ratio_total > 0
+  claim every name in @colors { not names_a_total(name) }
+  claim every name in @sizes { not names_a_total(name) }
 
 pub table Problem | message: Str {
   wrong_header    | "the first line has to be kind,name,amount"
   unknown_kind    | "the kind has to be color or size"
   blank_name      | "the name is blank"
+  total_name      | "a total isn't a color or a size, so remove this row"
   repeated_name   | "this name is already in the order"
   bad_amount      | "the amount has to be a whole number, 0 or more, in plain digits"
   too_large       | "the amounts add up to more than can be counted"
@@ -40,6 +43,12 @@ fn key_of(name: Str) -> Text {
   unicode.name_key(unicode.words(visible).join(" ")).replace("ı", "i").replace("i\u{307}", "i")
 }
 
+// The keys of the names that a spreadsheet gives to a row of totals.
+const total_keys: List<Text> =
+  ["Total", "Totals", "Subtotal", "Sub total", "Sub-total", "Grand total"].map(name => key_of(name))
+
+spec fn names_a_total(name: Str) -> Bool { total_keys.has(key_of(name)) }
+
 // The lines of one kind that have been read so far.
 type Tally {
   names: List<Text> = [],
@@ -48,6 +57,7 @@ type Tally {
   total: Pieces = 0,
 }
   claim @names.size == @amounts.size and @total == @amounts.sum()
+  claim every name in @names { not names_a_total(name) }
 
 fn Tally.add(edit self, name: Str, digits: Str) {
   key = key_of(name)

@@ -229,6 +229,48 @@ test "every letter in Unicode is the same name as its capital" {
   }
 }
 
+// Types a name with any capitals, and any spaces and invisible characters that a reader would miss.
+fn retyped(edit rng: random.Rng, name: Str) -> Text {
+  var text = pick(edit rng, unseen)
+  for char in " {name} ".chars {
+    ways: List<Text> = if char == ' ' { gaps } else { ["{char}", unicode.upper("{char}")] }
+    text.add(pick(edit rng, ways) + pick(edit rng, unseen))
+  }
+
+  text
+}
+
+const totals: List<Text> = ["total", "totals", "subtotal", "sub total", "sub-total", "grand total"]
+const good_rows: List<Text> = ["color,Navy,500\n", "size,S,1\n", "color,Red,132\n", "size,M,3\n"]
+
+test "a total is refused however it's typed, wherever it is and whatever its amount" (seed: u64) {
+  var rng = random.new(seed)
+  for total in totals {
+    kind = pick(edit rng, ["color", "size"])
+    amount = pick(edit rng, ["632", "0", "", "-1", "100%", "=SUM(C2:C3)", "9223372036854775808"])
+    row = "{kind},\"{retyped(edit rng, total)}\",{amount}\n"
+    at = rng.below(good_rows.size + 1)
+    above = "{header}{good_rows[..at].join("")}"
+    later_mistake = pick(edit rng, ["", "shade,Red,1", "color,Red", "color,\"Red", row])
+    expect_refused("{above}{row}{good_rows[at..].join("")}{later_mistake}", at + 2, :total_name)
+  }
+}
+
+test "a name that's only like a total is read as it was typed" (seed: u64) {
+  var rng = random.new(seed)
+  words: List<Text> = ["total", "totals", "sub", "grand", "eclipse", "sum", "tótal", "tota", "s"]
+  for _ in 0..20 {
+    parts = List.filled_by(1 + rng.below(3), _ => pick(edit rng, words))
+    plain = parts.join(pick(edit rng, ["", " ", "-"])) + pick(edit rng, ["", "", ":"])
+    if totals.has(plain) { continue }
+
+    name = copy unicode.trim(retyped(edit rng, plain))
+    order = Order.parse("{header}color,\"{name}\",5\nsize,\"{name}\",2\n")
+    expect order.colors == [name] and order.quantities == [5]
+    expect order.sizes == [name] and order.ratios == [2]
+  }
+}
+
 test "an order needs a header, a color and a ratio" {
   expect_refused("", none, :wrong_header)
   expect_refused("color,Navy,1\nsize,M,2\n", none, :wrong_header)

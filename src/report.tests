@@ -29,6 +29,20 @@ test "a name can't break the table or control the terminal" {
     """
 }
 
+// Lining up a table leaves some characters out, so this looks at what's printed.
+test "no stray character gets a second row or column printed as Total" {
+  rows = each("color,NAME,1\nsize,M,1", "color,Navy,1\nsize,NAME,1")
+  for code in 0..=0xffff {
+    stray = Char.of(u32(code)) else continue
+    order = Order.parse("kind,name,amount\n{rows.replace("NAME", "\"Total{stray}\"")}") catch _ {
+      continue
+    }
+
+    printed = aligned(grid_rows(order, [[1]]), 1)
+    expect unicode.words(printed).count(word => word == "Total") == 2
+  }
+}
+
 // The shares are whole numbers, and the allowance doubles each cell.
 test "a surplus of any size is in the Surplus column, and the Total line adds them up" {
   Factory.breakdown.answer_next([[4, 0, 1], [0, 5, 2]])
