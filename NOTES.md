@@ -10,8 +10,6 @@
   command changes the fewest cells, so that it reports no surplus or shortage that it needn't. If the
   old module were changed to leave a cell a piece or more from its share, the command would move the
   fewest pieces, which can change more cells.
-- **Should a color or a size named Total be refused?** It's read like any other. So a spreadsheet's
-  subtotal row, such as `color,Total,880`, doubles the order, and the table has two Total rows.
 - **Should an order state its own total?** It doesn't, so a file that's cut short after a size's row
   can be read as a whole order with fewer sizes.
 - **Should the slower search give a warning?** It gives none, and no known order needs it. If a
@@ -28,6 +26,8 @@
 6. Both tables get the factory's own allowance, and no cell is cut short of the pieces it needs.
 7. Every cell whose cutting quantity changes is reported, with the right surplus or shortage, and
    no other cell is.
+8. No report has a color or a size with a total's name, as README.md lists them. So the only row or
+   column named Total is the table's own.
 
 ## Other rules
 - The old module rounds a cell to the nearest piece, and a half goes up.
@@ -43,6 +43,11 @@
 - A color or a size may have an amount of 0, but an order needs a color, and a size that's above 0.
 - A name can't be blank, or be used for two colors or two sizes, whatever its capitals, its
   invisible characters or the spaces between its words. Turkish ı and İ count as i.
+- A total's name is matched in the same way, and no more loosely, so `Total:` and Total Eclipse are
+  ordinary names.
+- A total is refused by its line, wherever it is and whatever its amount, unless an earlier line has
+  a mistake. A row with the wrong kind or number of cells, such as `Total,,880` or
+  `color,Total,1,760`, is refused for that instead.
 - Blank rows, spaces around a cell, and capitals in the header or the kind are ignored. A blank row
   may have any number of cells, and may come above the header. Outside a cell's quotes, only plain
   spaces and tabs are allowed.

@@ -26,6 +26,10 @@ ratio. Amounts are whole numbers, so write a ratio of 1.5:2 as 3:4. This is exam
     size,L,5
     size,XL,2
 
+Leave out a spreadsheet's totals. An order is refused if a color or a size is named Total, Totals,
+Subtotal, Sub total, Sub-total or Grand total, whatever its capitals, invisible characters or extra
+spaces. A total under any other name, such as Sum, is read as a color or a size.
+
 The allowance is a percentage with up to two decimal places, and is 3 by default. The report begins
 with the new table:
 
@@ -57,6 +61,8 @@ The proofs start from the order as it was read, and end at the report's cells. T
 memory doesn't run out. They say that a report is right, but not that one is printed.
 
 **Proved,** for every order and whatever Python returns:
+- No color or size has a name that matches one on the program's list of totals. The list itself, and
+  which names match, are only tested.
 - In the new table, every color adds up to its ordered quantity, and every size total and every cell
   is its exact share rounded up or down. So the table's total is the order's, and a size whose ratio
   is 0 gets nothing.
@@ -88,7 +94,8 @@ the program exits with 4.
   tables with the fewest changes it takes is tested up to 40 colors and 20 sizes. The slower search
   doesn't try for the fewest, and no order is known to need it.
 - The Python module's rounding and allowance, and src/factory.py, which passes the calls to it.
-- Reading the order and the options.
+- Reading the order and the options. That includes which names count as totals, that other names
+  are accepted, and that the only row or column printed as Total is the table's own.
 - Lining up the report's cells, joining its sections, and the percentage in its titles. The whole
   report is compared with a plain model's on generated orders.
 - The messages and exit codes. For 4, the built program is run with a Python module that raises,

@@ -62,6 +62,7 @@ type Tally {
 fn Tally.add(edit self, name: Str, digits: Str) {
   key = key_of(name)
   if key.is_empty() { fail Problem.blank_name }
+  if total_keys.has(key) { fail Problem.total_name }
   if digits.is_empty() or not digits.bytes.all(byte => byte.is_digit()) { fail Problem.bad_amount }
   amount = digits.to_int() else fail Problem.too_large
   total = @total.checked_add(amount) else fail Problem.too_large
