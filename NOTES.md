@@ -1,22 +1,5 @@
 # Notes
 
-## Open questions
-- **What is the factory's allowance?** SPEC.md gives no figure. The Python module adds a percentage
-  to each cell and rounds up to a whole piece, and the command uses 3% unless it's told otherwise.
-- **Do the totals have to hold after the allowance too?** They're taken to hold before it. The
-  allowance is rounded up in each cell, so a color's cutting total can be more than its ordered
-  quantity plus the percentage. At 3%, 12 shirts in six sizes are cut as 18.
-- **Which table, when several balance?** SPEC.md only says that a balanced old table is kept. The
-  command changes the fewest cells, so that it reports no surplus or shortage that it needn't. If the
-  old module were changed to leave a cell a piece or more from its share, the command would move the
-  fewest pieces, which can change more cells.
-- **Should an order state its own total?** It doesn't, so a file that's cut short after a size's row
-  can be read as a whole order with fewer sizes.
-- **Should the slower search give a warning?** It gives none, and no known order needs it. If a
-  later bug set it off, the table would balance, but examples/shirts.csv would show 6 surpluses and
-  shortages where 2 are enough.
-- **Should the Python module have a time limit?** It has none, so if it hangs, the command does too.
-
 ## Rules that must always hold
 1. Every color adds up to the quantity that the buyer ordered.
 2. Every size's total is its exact share of the whole order, rounded up or down.
@@ -30,16 +13,24 @@
    column named Total is the table's own.
 
 ## Other rules
+- The allowance is 3% by default, and is rounded up in each cell, since that's the factory's own
+  way. So 12 shirts in six sizes are cut as 18.
+- The totals in rules 1 and 2 hold before the allowance.
 - The old module rounds a cell to the nearest piece, and a half goes up.
+- Where several tables balance, the fewest cells change. That need only hold for today's
+  legacy/cutting_room.py, which never leaves a cell a piece or more from its share.
 - Of the tables that change the fewest cells, the command takes one whose changed cells are closest
   to their exact shares, in thousandths of a piece. Any tie that's left goes the same way each run.
 - If the search for the fewest changes gives no balanced table, as on an order of over a billion
   cells, another balanced table is printed, with no warning. It may change more cells than needed.
+- The Python module has no time limit, so if it hangs, the command does too.
 - If the Python module exits, or returns anything but whole pieces, a trace may come before the
   message.
 - A surplus or a shortage in a cell is the old cutting quantity against the new one. A size's missed
   total is counted from the nearer of its two right totals.
 - Colors and sizes are shown in the order that they're listed in.
+- An order doesn't state its own total, so a file that's cut short can be read as a smaller order,
+  or as one with fewer sizes.
 - A color or a size may have an amount of 0, but an order needs a color, and a size that's above 0.
 - A name can't be blank, or be used for two colors or two sizes, whatever its capitals, its
   invisible characters or the spaces between its words. Turkish ı and İ count as i.

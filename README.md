@@ -30,6 +30,9 @@ Leave out a spreadsheet's totals. An order is refused if a color or a size is na
 Subtotal, Sub total, Sub-total or Grand total, whatever its capitals, invisible characters or extra
 spaces. A total under any other name, such as Sum, is read as a color or a size.
 
+An order doesn't state its own total, so a file that's cut short can be read as a smaller order, or
+as one with fewer sizes. Check the new table's total and sizes against the buyer's.
+
 The allowance is a percentage with up to two decimal places, and is 3 by default. The report begins
 with the new table:
 

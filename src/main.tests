@@ -4,6 +4,9 @@ import server/scenarios { CommandResult, run_command, start_command, write_file 
 import ./factory { Factory }
 
 const shirts: [u8] = embed "../examples/shirts.csv"
+const header = "kind,name,amount\n"
+const colors = "color,Navy,500\ncolor,White,248\ncolor,Red,132\n"
+const sizes = "size,S,1\nsize,M,3\nsize,L,5\nsize,XL,2\n"
 
 fn with_tool(scene: fn()) {
   scenarios.run(main, autostart: false, files: [("shirts.csv", shirts)], scene)
@@ -78,6 +81,29 @@ test "a balanced old table is said to be kept" with scenarios {
   })
 }
 
+test "the allowance is 3% by default, and is rounded up in each cell" with scenarios {
+  expected = """
+    New table
+    Color  XS  S  M  L  XL  XXL  Total
+    Navy    2  2  2  2   2    2     12
+    Total   2  2  2  2   2    2     12
+
+    New cutting quantities, with 3% allowance
+    Color  XS  S  M  L  XL  XXL  Total
+    Navy    3  3  3  3   3    3     18
+    Total   3  3  3  3   3    3     18
+
+    The old table already balances, so it's kept.
+
+    """
+
+  six_sizes = "size,XS,1\nsize,S,1\nsize,M,1\nsize,L,1\nsize,XL,1\nsize,XXL,1\n"
+  with_tool(() => {
+    expect run_command("", input: "{header}color,Navy,12\n{six_sizes}")
+      == CommandResult { stdout: expected }
+  })
+}
+
 test "a bad order is refused with 1" with scenarios {
   with_tool(() => {
     expect run_command("", input: concat([shirts, "color,navy,5"]))
@@ -96,10 +122,6 @@ test "a bad order is refused with 1" with scenarios {
 fn total_refusal(line: Int) -> CommandResult {
   refusal(1, "line {line}: a total isn't a color or a size, so remove this row")
 }
-
-const header = "kind,name,amount\n"
-const colors = "color,Navy,500\ncolor,White,248\ncolor,Red,132\n"
-const sizes = "size,S,1\nsize,M,3\nsize,L,5\nsize,XL,2\n"
 
 test "a spreadsheet's total row is refused with 1" with scenarios {
   with_tool(() => {
