@@ -11,6 +11,11 @@
    no other cell is.
 8. No report has a color or a size with a total's name, as README.md lists them. So the only row or
    column named Total is the table's own.
+9. The printed cartons hold exactly the new table. In every color and size, no piece is lost, added
+   or packed twice.
+10. No carton is empty or holds more than `--carton` allows, and with `--one-color` none holds two
+    colors.
+11. Every ratio carton is exactly in the buyer's ratio.
 
 ## Other rules
 - The allowance is 3% by default, and is rounded up in each cell, since that's the factory's own
@@ -44,3 +49,14 @@
   spaces and tabs are allowed.
 - An order is refused if its quantities or its ratio add up to 2^63 or more, or if a cell reaches
   that with its allowance.
+- Each color gets as many ratio cartons as its pieces fill, and each cell as many solid ones.
+- Mixed cartons take what's left, color by color and then size by size. Each is filled before the
+  next is begun, even if that splits a color, a size or a pack. With `--one-color`, each color's
+  leftovers begin a new carton. Such a carton is called Mixed even if it has only one size.
+- A carton that's too small for one ratio pack is a wrong option, even if the order has no pieces.
+  It's reported after any mistake in the order, and after a failure of the Python module.
+- `--packing` or `--one-color` without `--carton` is a wrong option, even as `--packing ratio`.
+- The packing list ends the report, also when the old table is kept. Its Ratio or Solid cartons come
+  first, by color and then by size.
+- The list has a column for every size, even if its ratio is 0. A color with no pieces has no line,
+  and an order with none has just the header and a Total of 0 and 0.
