@@ -4,6 +4,7 @@ import unicode { Align }
 import ./comparison { Comparison, Difference }
 import ./factory { Table }
 import ./order { Order }
+import ./packing { Batch, PackingList }
 import ./rules { Share, balances, color_total, fits, is_rounded_share, share, size_total }
 
 type Rows = List<List<Text>>
@@ -11,8 +12,10 @@ type Rows = List<List<Text>>
 // The body is already lined up, since rows of cells take several times the memory of their text.
 data Section { title: Text, body: Text = "" }
 
-pub fn text(comparison: Comparison) -> Text {
-  sections(comparison).map(section => "{section.title}\n{section.body}").join("\n")
+pub fn text(comparison: Comparison, packing_list: PackingList? = none) -> Text {
+  var found = sections(comparison)
+  if packing_list is some(list) { found.push(packing_section(comparison.order, list)) }
+  found.map(section => "{section.title}\n{section.body}").join("\n")
 }
 
 fn sections(comparison: Comparison) -> List<Section> {
@@ -200,6 +203,40 @@ fn miss(kind: Str, name: Str, ordered: Share, total: i128) -> List<Text> {
 // Returns the cells for the Surplus and Shortage columns.
 fn surplus_or_shortage(surplus: i128) -> List<Text> {
   if surplus > 0 { ["{surplus}", ""] } else { ["", "{-surplus}"] }
+}
+
+fn packing_section(order: Order, list: PackingList) -> Section {
+  Section {
+    title: "Packing list, up to {list.packing.capacity} in a carton",
+    body: aligned(packing_rows(order, list.batches), 3),
+  }
+}
+
+fn packing_rows(order: Order, batches: [Batch]) -> Rows {
+  var rows: Rows = [["Cartons", "Kind", "Color"] + order.sizes + ["Each", "Count", "Pieces"]]
+  var cartons = 0, pieces = 0
+  for batch in batches {
+    for at in 0..batch.parts.size { rows.push(part_row(order, batch, at, cartons)) }
+    cartons += batch.count
+    pieces += batch.count * batch.parts.sum(part => part.pieces.sum())
+  }
+
+  blanks = List.filled(order.sizes.size + 3, Text(""))
+  rows.push(["Total"] + blanks + ["{cartons}", "{pieces}"])
+  rows
+}
+
+// Shows one color of a batch, whose cartons are numbered after `earlier` others.
+fn part_row(order: Order, batch: Batch, at: Size, earlier: Int) -> List<Text> {
+  part = batch.parts[at]
+  per_carton = part.pieces.sum()
+  numbers = if batch.count == 1 { "{earlier + 1}" } else { "{earlier + 1}-{earlier + batch.count}" }
+  var row: List<Text> = [numbers, batch.kind.title, order.colors[part.color]]
+  for pieces in part.pieces { row.push("{pieces}") }
+  row.push("{per_carton}")
+  row.push(if at == 0 { "{batch.count}" } else { "" })
+  row.push("{batch.count * per_carton}")
+  row
 }
 
 // Lines up the rows, with the first `label_count` columns on the left and the rest on the right.
