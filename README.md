@@ -1,7 +1,7 @@
 # Color and Size Breakdown
 
 Splits a garment order into colors and sizes so that both sets of totals hold, and shows the
-surpluses and shortages that the factory's older rounding causes.
+surpluses and shortages that the factory's older rounding causes. It can also pack the order into cartons.
 
 The older Python module, legacy/cutting_room.py, rounds each cell by itself and then adds a cutting
 allowance. This command calls it for the old table, shifts pieces around until that balances, and
@@ -55,6 +55,27 @@ Then come the new and old cutting quantities, and what the old table got wrong:
     Kind   Name   Ordered  Old  Surplus  Shortage
     Color  Navy       500  499                  1
     Color  White      248  249        1
+
+To end the report with a packing list, give the most pieces that a carton holds, as in `--carton 24`
+or `-c 24`. What's packed is the new table, since the allowance isn't shipped.
+
+    Packing list, up to 24 in a carton
+    Cartons  Kind   Color  S  M   L  XL  Each  Count  Pieces
+    1-22     Ratio  Navy   2  6  10   4    22     22     484
+    23-33    Ratio  White  2  6  10   4    22     11     242
+    34-39    Ratio  Red    2  6  10   4    22      6     132
+    40       Mixed  Navy   2  4   7   3    16      1      16
+    40       Mixed  White  0  2   3   1     6              6
+    Total                                         40     880
+
+- A Ratio carton holds as many whole packs of one color as fit. A pack is the size ratio in its
+  lowest terms, so 2:6:10:4 makes a pack of 11 pieces. A carton that's too small for one is refused.
+- With `--packing solid`, Solid cartons take their place. Each is full of one color in one size.
+- Mixed cartons take what's left. With `--one-color`, no carton holds two colors.
+
+Identical cartons share a line. A mixed carton has a line for each color in it, with its Count on
+the first. The sizes and Each give that color's pieces in one carton, and Pieces gives them for the
+whole line.
 
 It exits with 0 after a report, 1 for a mistake in the order, 2 for a wrong option or a file that
 can't be read, 3 if output was lost, and 4 if the Python module fails or gives an unusable answer.

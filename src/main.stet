@@ -1,6 +1,7 @@
-// breakdown [--allowance PERCENT] [ORDER]
+// breakdown [--allowance PERCENT] [--carton PIECES [--packing ratio|solid] [--one-color]] [ORDER]
 //
 // Reads an order, and prints its balanced table and the surpluses and shortages of the old one.
+// With a carton's size, it prints a packing list too.
 import cli
 import csv
 import glue
@@ -9,6 +10,7 @@ import system
 import ./comparison { Comparison }
 import ./factory { Percent }
 import ./order { InvalidOrder, Order }
+import ./packing { Capacity, Method, Packing, PackingList }
 import ./report
 
 // Splits a garment order into colors and sizes. ORDER is a CSV file with the header
@@ -16,13 +18,35 @@ import ./report
 data Options {
   file: cli.File?,
   allowance: Percent = 3,  // the extra to cut for spoilage
+  carton: Capacity?,       // add a packing list, with up to this many pieces in a carton
+  packing: Method?,        // how to pack the cartons, ratio by default
+  one_color: Bool,         // allow only one color in a carton
+}
+  where carton is not none or packing is none or not one_color,
+    "--packing and --one-color need --carton",
+    carton is not none or packing is none, "--packing needs --carton",
+    carton is not none or not one_color, "--one-color needs --carton"
+
+Options is cli.Cli {
+  file as "ORDER",
+  allowance as "-a --allowance PERCENT",
+  carton as "-c --carton PIECES",
+  packing as "--packing"
 }
 
-Options is cli.Cli { file as "ORDER", allowance as "-a --allowance PERCENT" }
+// Returns how to pack the order, or none if no packing list was asked for.
+fn requested_packing(options: Options) -> Packing? {
+  Packing {
+    capacity: try options.carton,
+    method: options.packing else :ratio,
+    one_color: options.one_color,
+  }
+}
 
 table Cause     | exit_code: u8 {
   invalid_order | 1
   unreadable    | 2
+  small_carton  | 2
   output_lost   | 3
   old_module    | 4
 }
@@ -63,19 +87,32 @@ fn old_module_failure(reason: Str) -> Failure {
   Failure { cause: :old_module, message: "the factory's module failed: {reason}" }
 }
 
+fn pack(comparison: Comparison, wanted: Packing) -> PackingList {
+  PackingList.of(comparison.order, comparison.new_cells, wanted) catch e {
+    message = "a ratio pack has {e.pieces} pieces, so use a larger carton or --packing solid"
+    fail Failure { cause: :small_carton, message }
+  }
+}
+
 fn run(options: Options) {
-  // It prints the report for this order and this allowance, and nothing else.
+  // It prints the report for this order and these options, and nothing else.
   claim if succeeds {
     any Comparison.of(compared, allowance) returned comparison {
       Order.parse returned compared
         and allowance == options.allowance
-        and io.printed() == report.text(comparison).bytes
+        and if requested_packing(options) is some(wanted) {
+          PackingList.of(compared, comparison.new_cells, wanted) returns list
+            and io.printed() == report.text(comparison, list).bytes
+        } else {
+          io.printed() == report.text(comparison).bytes
+        }
     }
   }
 
   order = read_order(options.file)
-  text = report.text(compare(order, options.allowance))
-  io.write_stdout(text) catch e {
+  comparison = compare(order, options.allowance)
+  packing_list = requested_packing(options).map(wanted => pack(comparison, wanted))
+  io.write_stdout(report.text(comparison, packing_list)) catch e {
     fail Failure { cause: :output_lost, message: "the output is incomplete: {e}" }
   }
 }

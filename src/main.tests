@@ -185,6 +185,155 @@ test "Total Eclipse is a real color" with scenarios {
   })
 }
 
+// Expects that the packing options add `list` to the command's report, and change nothing else.
+fn expect_packing_list(packing_options: Str, list: Str, command: Str = "", input: [u8] = shirts) {
+  report_alone = run_command(command, input).stdout
+  expect run_command("{packing_options} {command}", input)
+    == CommandResult { stdout: "{report_alone}\n{list}" }
+}
+
+test "a carton's size asks for a packing list, of ratio cartons by default" with scenarios {
+  list = """
+    Packing list, up to 24 in a carton
+    Cartons  Kind   Color  S  M   L  XL  Each  Count  Pieces
+    1-22     Ratio  Navy   2  6  10   4    22     22     484
+    23-33    Ratio  White  2  6  10   4    22     11     242
+    34-39    Ratio  Red    2  6  10   4    22      6     132
+    40       Mixed  Navy   2  4   7   3    16      1      16
+    40       Mixed  White  0  2   3   1     6              6
+    Total                                         40     880
+
+    """
+
+  with_tool(() => expect_packing_list("--carton 24", list, command: "shirts.csv", input: ""))
+}
+
+test "solid cartons hold one color and size, and the allowance isn't packed" with scenarios {
+  list = """
+    Packing list, up to 50 in a carton
+    Cartons  Kind   Color   S   M   L  XL  Each  Count  Pieces
+    1-2      Solid  Navy    0  50   0   0    50      2     100
+    3-6      Solid  Navy    0   0  50   0    50      4     200
+    7        Solid  Navy    0   0   0  50    50      1      50
+    8        Solid  White   0  50   0   0    50      1      50
+    9-10     Solid  White   0   0  50   0    50      2     100
+    11       Solid  Red     0   0  50   0    50      1      50
+    12       Mixed  Navy   46   4   0   0    50      1      50
+    13       Mixed  Navy    0  32  18   0    50      1      50
+    14       Mixed  Navy    0   0   9  41    50      1      50
+    15       Mixed  White  22  18  10   0    50      1      50
+    16       Mixed  White   0   0   3  45    48      1      48
+    16       Mixed  Red     2   0   0   0     2              2
+    17       Mixed  Red    10  36   4   0    50      1      50
+    18       Mixed  Red     0   0   6  24    30      1      30
+    Total                                           18     880
+
+    """
+
+  with_tool(() => expect_packing_list("-c 50 --packing solid", list, command: "-a 10"))
+}
+
+test "with --one-color, each color's leftovers begin a new carton" with scenarios {
+  list = """
+    Packing list, up to 50 in a carton
+    Cartons  Kind   Color   S   M   L  XL  Each  Count  Pieces
+    1-2      Solid  Navy    0  50   0   0    50      2     100
+    3-6      Solid  Navy    0   0  50   0    50      4     200
+    7        Solid  Navy    0   0   0  50    50      1      50
+    8        Solid  White   0  50   0   0    50      1      50
+    9-10     Solid  White   0   0  50   0    50      2     100
+    11       Solid  Red     0   0  50   0    50      1      50
+    12       Mixed  Navy   46   4   0   0    50      1      50
+    13       Mixed  Navy    0  32  18   0    50      1      50
+    14       Mixed  Navy    0   0   9  41    50      1      50
+    15       Mixed  White  22  18  10   0    50      1      50
+    16       Mixed  White   0   0   3  45    48      1      48
+    17       Mixed  Red    12  36   2   0    50      1      50
+    18       Mixed  Red     0   0   8  24    32      1      32
+    Total                                           18     880
+
+    """
+
+  with_tool(() => expect_packing_list("-c 50 --packing solid --one-color", list))
+}
+
+test "a kept table is packed too, with a column for a size whose ratio is 0" with scenarios {
+  list = """
+    Packing list, up to 10 in a carton
+    Cartons  Kind   Color  XS  S  M  L  Each  Count  Pieces
+    1-4      Ratio  Black   0  2  4  2     8      4      32
+    5        Ratio  Olive   0  2  4  2     8      1       8
+    6        Mixed  Black   0  1  2  1     4      1       4
+    6        Mixed  Olive   0  1  2  1     4              4
+    6        Mixed  Rust    0  1  1  0     2              2
+    7        Mixed  Rust    0  0  1  1     2      1       2
+    Total                                         7      52
+
+    """
+
+  order = header
+    + "color,Black,36\ncolor,Sand,0\ncolor,Olive,12\ncolor,Rust,4\n"
+    + "size,XS,0\nsize,S,25\nsize,M,50\nsize,L,25\n"
+  with_tool(() => expect_packing_list("--carton 10 --packing ratio", list, input: order))
+}
+
+test "trillions of pieces are packed in a few lines" with scenarios {
+  list = """
+    Packing list, up to 12 in a carton
+    Cartons         Kind   Color  S  M  L  Each         Count         Pieces
+    1-500000000000  Ratio  Navy   2  4  6    12  500000000000  6000000000000
+    500000000001    Mixed  Navy   1  2  4     7             1              7
+    500000000002    Mixed  White  1  2  2     5             1              5
+    Total                                        500000000002  6000000000012
+
+    """
+
+  order = "{header}color,Navy,6000000000007\ncolor,White,5\nsize,S,2\nsize,M,4\nsize,L,6\n"
+  with_tool(() => expect_packing_list("--carton 12 --one-color", list, input: order))
+}
+
+test "a carton can be as large as the largest Int, and Total: is an ordinary name" with scenarios {
+  list = """
+    Packing list, up to 9223372036854775807 in a carton
+    Cartons  Kind   Color   M  Each  Count  Pieces
+    1        Mixed  Total:  5     5      1       5
+    Total                                1       5
+
+    """
+
+  order = "{header}color,Total:,5\nsize,M,1\n"
+  with_tool(() => expect_packing_list("-c 9223372036854775807", list, input: order))
+}
+
+test "a carton that's too small for a pack is refused with 2, after a bad order" with scenarios {
+  order = "{header}{colors}size,S,2\nsize,M,6\nsize,L,10\nsize,XL,4\n"
+  with_tool(() => {
+    expect run_command("--carton 10", input: order)
+      == refusal(2, "a ratio pack has 11 pieces, so use a larger carton or --packing solid")
+    expect run_command("--carton 10", input: "{order}color,Total,880\n") == total_refusal(9)
+    expect run_command("--carton 10 -a 400", input: "{order}color,Tan,{Int.max_value() - 880}\n")
+      == refusal(1, "with the allowance, there are more pieces than can be counted")
+  })
+}
+
+test "a wrong packing option is refused with 2, by its name" with scenarios {
+  (options, message) = each(
+    ("--packing solid", "--packing needs --carton"),
+    ("--packing ratio", "--packing needs --carton"),
+    ("--one-color", "--one-color needs --carton"),
+    ("--one-color --packing solid", "--packing and --one-color need --carton"),
+    ("--carton 0 --packing solid", "--carton must be at least 1"),
+    ("-c -24", "--carton must be at least 1"),
+    ("-c 2.5", "--carton has to be an integer"),
+    ("-c 9223372036854775808", "--carton is out of range"),
+    ("-c 24 --packing mixed", "--packing has to be one of ratio, solid"),
+  )
+
+  with_tool(() => {
+    expect run_command(options, input: shirts) == refusal(2, "{message} (see --help)")
+  })
+}
+
 test "a bad command line is refused with 2" with scenarios {
   with_tool(() => {
     expect run_command("x") == refusal(2, "\"x\": no such file or folder")
