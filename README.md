@@ -1,7 +1,7 @@
 # Color and Size Breakdown
 
 Splits a garment order into colors and sizes so that both sets of totals hold, and shows the
-surpluses and shortages that the factory's older rounding causes. It can also pack the order into cartons.
+surpluses and shortages that the factory's older rounding causes. It can also write a packing list.
 
 The older Python module, legacy/cutting_room.py, rounds each cell by itself and then adds a cutting
 allowance. This command calls it for the old table, shifts pieces around until that balances, and

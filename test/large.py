@@ -9,11 +9,12 @@ from collections import defaultdict
 from fractions import Fraction
 
 
-def run(quantities, ratios):
+def run(quantities, ratios, *options):
     lines = ["kind,name,amount"]
     lines += [f"color,c{color},{quantity}" for color, quantity in enumerate(quantities)]
     lines += [f"size,s{size},{ratio}" for size, ratio in enumerate(ratios)]
-    output = subprocess.check_output([os.environ["PROGRAM"]], input="\n".join(lines), text=True)
+    command = [os.environ["PROGRAM"], *options]
+    output = subprocess.check_output(command, input="\n".join(lines), text=True)
     return [section.splitlines() for section in output.split("\n\n")]
 
 
@@ -129,6 +130,34 @@ def check(quantities, ratios):
     assert amounts_of(misses) == expected_misses(quantities, fractions, old)
 
 
+def check_packing(quantities, ratios, capacity, *options):
+    """Unpacks the printed cartons, and checks them against NOTES.md's rules 9 to 11."""
+    new, *_, (_, _, *lines, total) = run(quantities, ratios, "--carton", str(capacity), *options)
+    unpacked = [[0] * len(ratios) for _ in quantities]
+    cartons = load = 0
+    for line in lines:
+        numbers, kind, color, *amounts = line.split()
+        first, last = int(numbers.split("-")[0]), int(numbers.split("-")[-1])
+        amounts = [int(amount) for amount in amounts]
+        by_size, each, count = amounts[: len(ratios)], amounts[len(ratios)], last - first + 1
+        if first == cartons + 1:
+            assert amounts[len(ratios) + 1 :] == [count, count * each] and count > 0
+            cartons, load = last, each
+        else:
+            assert first == last == cartons and kind == "Mixed" and "--one-color" not in options
+            assert amounts[len(ratios) + 1 :] == [each]
+            load += each
+
+        assert 0 < each == sum(by_size) and load <= capacity
+        if kind == "Ratio":
+            assert [pieces * sum(ratios) for pieces in by_size] == [each * part for part in ratios]
+        for size, pieces in enumerate(by_size):
+            unpacked[int(color[1:])][size] += count * pieces
+
+    assert unpacked == cells_of(new)
+    assert total.split() == ["Total", str(cartons), str(sum(quantities))]
+
+
 rng = random.Random(1)
 check([rng.randrange(100_000) for _ in range(1000)], [rng.randrange(1, 100) for _ in range(50)])
 
@@ -137,3 +166,11 @@ check([25] * 200, [1] * 50)
 
 # With so few quantities, the old rounding errs the same way in many colors.
 check([rng.randrange(1, 6) for _ in range(500)], [rng.randrange(1, 10) for _ in range(30)])
+
+ratios = [6 * rng.randrange(10) for _ in range(50)]
+for options in [], ["--one-color"], ["--packing", "solid"], ["--packing", "solid", "--one-color"]:
+    check_packing([rng.randrange(100_000) for _ in range(1000)], ratios, 1000, *options)
+
+    # As many pieces as an order can have, in small cartons and in the largest.
+    for capacity in 12, 2**63 - 1:
+        check_packing([2**62, 2**62 - 6, 5], [2, 6, 0, 10, 4], capacity, *options)
