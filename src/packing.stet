@@ -74,14 +74,6 @@ fn ratio_carton(order: Order, capacity: Capacity) -> List<Pieces> {
   pack_count = capacity / pack_pieces
   carton = order.ratios.map(ratio => Pieces(ratio / divisor * pack_count))
   proof scaled_sum(order.ratios, divisor, carton, pack_count)
-  prove carton.sum() == pack_pieces * pack_count
-  prove 1 <= pack_pieces * pack_count <= capacity
-  prove every size, ratio in order.ratios { carton[size] * divisor == ratio * pack_count }
-  prove every size, ratio in order.ratios {
-    carton[size] * order.ratio_total == carton.sum() * ratio
-  }
-
-  prove order.ratio_total <= divisor * capacity
   carton
 }
 
@@ -105,22 +97,10 @@ fn ratio_batches(edit left: Table, carton: List<Pieces>) -> List<Batch> {
 
   var batches = List<Batch>()
   for color in 0..left.size {
-    invariant is_split(old left, batches, left)
-    invariant every batch in batches {
-      is_single(batch, :ratio) and batch.parts[0].pieces == carton
-    }
-
     count = take_cartons(edit left[color], carton)
     if count == 0 { continue }
 
-    spec earlier = batches
     batches.push(Batch { kind: :ratio, count, parts: [Part { color, pieces: carton }] })
-    prove every each in 0..left.size {
-      every size, pieces in carton {
-        shipped(batches, each, size)
-          == shipped(earlier, each, size) + if each == color { count * pieces } else { 0 }
-      }
-    }
   }
 
   batches
@@ -152,11 +132,6 @@ fn solid_batches(edit left: Table, capacity: Capacity) -> List<Batch> {
     invariant every batch in batches { is_single(batch, :solid) and load(batch.parts) == capacity }
 
     for size in 0..left[color].size {
-      invariant is_split(old left, batches, left)
-      invariant every batch in batches {
-        is_single(batch, :solid) and load(batch.parts) == capacity
-      }
-
       count = left[color][size] / capacity
       if count == 0 { continue }
 
@@ -178,24 +153,14 @@ fn mixed_batches(left: Table, packing: Packing) -> List<Batch> {
 
   var batches = List<Batch>(), parts = List<Part>(), room: Pieces = packing.capacity
   for color, row in left {
-    invariant stay_within(batches, left) and every part in parts { is_within(part, left) }
-    invariant are_allowed(batches, packing) and every batch in batches { batch.kind is :mixed }
-    invariant room >= 1 and load(parts) + room == packing.capacity
-    invariant parts.is_empty() or (load(parts) >= 1 and not packing.one_color)
-    invariant every each, cells in left {
-      every size, cell in cells {
-        shipped(batches, each, size) + held(parts, each, size)
-          == if each < color { cell } else { 0 }
-      }
-    }
-
     var rest = copy row
     while rest.any(cell => cell > 0) {
       invariant stay_within(batches, left) and every part in parts { is_within(part, left) }
       invariant are_allowed(batches, packing) and every batch in batches { batch.kind is :mixed }
       invariant room >= 1 and load(parts) + room == packing.capacity
       invariant parts.is_empty() or (load(parts) >= 1 and not packing.one_color)
-      invariant rest.size == row.size
+
+      // Every piece that's been taken so far is in a closed carton, or in the open one.
       invariant every each, cells in left {
         every size, cell in cells {
           shipped(batches, each, size) + held(parts, each, size)

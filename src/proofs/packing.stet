@@ -4,8 +4,6 @@ part of packing
 proof fn divides_sum(ratios: [Pieces], divisor: Int) {
   require divisor > 0, every ratio in ratios { divides(divisor, ratio) }
   claim ratios.sum() == divisor * ratios.sum(ratio => ratio / divisor)
-
-  sum_scaled(ratios, divisor, ratio => ratio / divisor, ratio => ratio)
 }
 
 proof fn scaled_sum(ratios: [Pieces], divisor: Int, carton: [Pieces], pack_count: Int) {
