@@ -77,6 +77,10 @@ Identical cartons share a line. A mixed carton has a line for each color in it, 
 the first. The sizes and Each give that color's pieces in one carton, and Pieces gives them for the
 whole line.
 
+A solid list can have a line for each color and size, and a column for each size, so it grows
+quickly with the number of sizes. For 1,000 colors, it takes about a second and 330 MB of memory
+with 50 sizes, but 15 seconds and 9 GB with 300.
+
 It exits with 0 after a report, 1 for a mistake in the order, 2 for a wrong option or a file that
 can't be read, 3 if output was lost, and 4 if the Python module fails or gives an unusable answer.
 
@@ -103,6 +107,14 @@ memory doesn't run out. They say that a report is right, but not that one is pri
 - It has a row for each color or size total that the old table missed, with the right amount in the
   right column, and for no other.
 - Each table has its own cells and their totals, and is under its own title.
+- The cartons hold exactly the new table: in every color and size, no piece is lost, added or packed
+  twice.
+- No carton is empty or holds more than `--carton` allows. Only a Mixed one can hold two colors, and
+  with `--one-color` none does.
+- Every ratio carton is exactly in the buyer's ratio. A carton is refused as too small just when
+  ratio cartons are wanted and no pack fits in it.
+- The packing list's rows show those cartons and no others, numbered from 1 without a gap. Each row
+  has the right color and amounts, and the Total row has the sum of the cartons and of their pieces.
 
 **Checked on every run.** It's proved that no report is printed unless these hold. If one doesn't,
 the program exits with 4.
@@ -117,10 +129,16 @@ the program exits with 4.
   better table on orders of up to 1,000 colors and 50 sizes, which take about a second. Which of the
   tables with the fewest changes it takes is tested up to 40 colors and 20 sizes. The slower search
   doesn't try for the fewest, and no order is known to need it.
+- Which pieces go in which carton: that a ratio carton has as many packs as fit, that a solid one
+  has a single size, that there are as many of those as can be filled, and how the mixed ones are
+  filled. That's compared with a model that packs one piece at a time, as are the cartons' order,
+  the names of their kinds and which of them share a line.
+- That packing takes no longer for more pieces. The cartons that the built program prints are
+  unpacked and counted, for up to 2^63 - 1 pieces, and for 1,000 colors in 50 sizes.
 - The Python module's rounding and allowance, and src/factory.py, which passes the calls to it.
 - Reading the order and the options. That includes which names count as totals, that other names
   are accepted, and that the only row or column printed as Total is the table's own.
-- Lining up the report's cells, joining its sections, and the percentage in its titles. The whole
-  report is compared with a plain model's on generated orders.
+- Lining up the report's cells, joining its sections, adding the packing list to them, and the
+  numbers in its titles. The whole report is compared with a plain model's on generated orders.
 - The messages and exit codes. For 4, the built program is run with a Python module that raises,
   exits, can't load or gives an unusable answer.
