@@ -1,5 +1,16 @@
 # Notes
 
+## Open questions
+`--every-size` asks for a piece of each color in every size, which clashes with the rules below on
+two kinds of order. Its ticket names none of those rules, so they win.
+- **Should it change an old table that already balances?** For now rule 4 keeps that table, gaps and
+  all. Navy 120 and Red 17 at 2:25:40:30:3 is such an order: Red stays 0, 4, 7, 5 and 1, though 1,
+  4, 6, 5 and 1 would balance too.
+- **What if no balanced table is free of gaps?** Red 3 can't cover five sizes (rule 1). Red 10 at
+  1:1:98 needs 9 in its last size, which leaves one piece for two sizes (rule 3). Three colors of 16
+  at 2:25:40:30:3 can have only one XS among them (rule 2). For now the order still gets a balanced
+  table (rule 5), with as few gaps as there can be.
+
 ## Rules that must always hold
 1. Every color adds up to the quantity that the buyer ordered.
 2. Every size's total is its exact share of the whole order, rounded up or down.
@@ -16,6 +27,11 @@
 10. No carton is empty or holds more than `--carton` allows, and with `--one-color` none holds two
     colors.
 11. Every ratio carton is exactly in the buyer's ratio.
+12. The new cutting quantities, the surpluses and shortages, and the packing list all come from the
+    new table that's printed.
+13. `--every-size` leaves no gap, unless rules 1 to 5 force one. A gap is a cell with no piece,
+    whose color's quantity and size's ratio are both above 0. Without the option, gaps play no part
+    in choosing the table.
 
 ## Other rules
 - The allowance is 3% by default, and is rounded up in each cell, since that's the factory's own
@@ -26,8 +42,13 @@
   legacy/cutting_room.py, which never leaves a cell a piece or more from its share.
 - Of the tables that change the fewest cells, the command takes one whose changed cells are closest
   to their exact shares, in thousandths of a piece. Any tie that's left goes the same way each run.
+- With `--every-size`, the fewest gaps come first, and then those two choices. No color's or size's
+  gap counts for more than another's. If no gap can be filled, the table is the usual one.
+- If `--every-size` leaves gaps, a line on standard error after the report says how many and why.
+  The exit code is still 0.
 - If the search for the fewest changes gives no balanced table, as on an order of over a billion
-  cells, another balanced table is printed, with no warning. It may change more cells than needed.
+  cells, another balanced table is printed, with no warning. It may change more cells than needed,
+  or leave more gaps.
 - The Python module has no time limit, so if it hangs, the command does too.
 - If the Python module exits, or returns anything but whole pieces, a trace may come before the
   message.
