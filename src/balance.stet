@@ -8,18 +8,25 @@
 // The exact shares are such a flow in fractions of a piece. The capacities are whole numbers, so
 // there's always a flow in whole pieces too. Nothing is proved about the flow that the library
 // finds, so its table is checked, and fallback.stet makes one if that doesn't balance.
+//
+// To give each color every size, a second flow starts from a table with no gaps. It may take a
+// piece back out and so leave one, but that costs more than any other changes that would do
+// instead.
 import graph
 import ./factory { Table }
 import ./fallback
 import ./order { Order }
-import ./rules { balances, color_total, fits, is_balanced, is_rounded_share, share, size_total }
+import ./rules {
+  balances, color_total, count_gaps, fits, gaps, is_balanced, is_rounded_share, share, size_total,
+}
 
 // Distances from an exact share are compared in thousandths of a piece.
 const steps_per_piece = 1000
 
 // Returns the balanced table that's the fewest added or removed pieces away from the old one.
-// That it's the fewest is only tested, and needn't be so of a fallback.
-pub fn rebalance(order: Order, old_cells: Table) -> Table {
+// With `every_size`, it chooses among those with the fewest gaps, unless the old table is kept.
+// That they're the fewest is only tested, and needn't be so of a fallback.
+pub fn rebalance(order: Order, old_cells: Table, every_size: Bool = false) -> Table {
   require fits(order, old_cells)
   claim balances(order, result)
   claim if balances(order, old_cells) { result == old_cells }
@@ -45,11 +52,30 @@ pub fn rebalance(order: Order, old_cells: Table) -> Table {
   ]
 
   if is_balanced(order, old_cells) { return old_cells }
-  cells = shift_pieces(order, within_shares(order, old_cells)) catch TooLarge(_) {
-    return fallback.balanced_table(order)
+  usual = balanced_by_flow(order, old_cells, every_size: false) else fallback.balanced_table(order)
+  if not every_size or count_gaps(order, usual) == 0 { return usual }
+  filled = balanced_by_flow(order, old_cells, every_size: true) else return usual
+  if count_gaps(order, filled) < count_gaps(order, usual) { filled } else { usual }
+}
+
+// Asking for every size never costs a shop one, and only changes the table if that fills a gap.
+pub proof fn every_size_only_fills_gaps(order: Order, old_cells: Table) {
+  require fits(order, old_cells)
+
+  spec usual = rebalance(order, old_cells)
+  spec filled = rebalance(order, old_cells, every_size: true)
+  claim filled == usual or gaps(order, filled) < gaps(order, usual)
+}
+
+fn balanced_by_flow(order: Order, old_cells: Table, every_size: Bool) -> Table? {
+  proved require fits(order, old_cells)
+  claim if result is some(cells) { balances(order, cells) }
+
+  cells = shift_pieces(order, within_shares(order, old_cells), every_size) catch TooLarge(_) {
+    return none
   }
 
-  if is_balanced(order, cells) { cells } else { fallback.balanced_table(order) }
+  if is_balanced(order, cells) { cells } else { none }
 }
 
 // Moves any cell that isn't its share rounded up or down to the nearer of those.
@@ -68,6 +94,22 @@ fn within_shares(order: Order, take cells: Table) -> Table {
   cells
 }
 
+// Rounds up each cell whose share is under one piece.
+fn without_gaps(order: Order, take cells: Table) -> Table {
+  proved require fits(order, cells)
+  claim never panics
+  claim fits(order, result)
+
+  for color, quantity in order.quantities {
+    for size in 0..order.ratios.size {
+      allowed = share(order, quantity, size)
+      if allowed.low == 0 { cells[color][size] = allowed.high }
+    }
+  }
+
+  cells
+}
+
 // A cell that could be rounded the other way, and the edge whose flow says that it should be.
 data Flip { color: Size, size: Size, pieces: factory.Pieces, edge: Size }
 
@@ -78,9 +120,10 @@ spec fn is_in_range(flip: Flip, order: Order, network: Network) -> Bool {
 // The library's networks have up to 2^30 nodes and edges, and 32-bit capacities and costs.
 data TooLarge {}
 
-fn shift_pieces(order: Order, take cells: Table) -> Table {
-  proved require fits(order, cells)
+fn shift_pieces(order: Order, old_cells: Table, every_size: Bool = false) -> Table {
+  proved require fits(order, old_cells)
 
+  var cells = if every_size { without_gaps(order, old_cells) } else { old_cells }
   var network = Network {}
   color_nodes = order.quantities.map(_ => network.add_node())
   size_nodes = order.ratios.map(_ => network.add_node())
@@ -100,7 +143,12 @@ fn shift_pieces(order: Order, take cells: Table) -> Table {
         (allowed.low, size_nodes[size], color_nodes[color])
       }
 
-      edge = network.add_edge(from, to, cost: flip_cost(order, quantity, size, pieces))
+      edge = if every_size and pieces == 0 {
+        network.add_costly_edge(from, to, gap_cost(order, quantity, size, old_cells[color][size]))
+      } else {
+        network.add_edge(from, to, cost: flip_cost(order, quantity, size, pieces))
+      }
+
       flips.push(Flip { color, size, pieces, edge })
     }
   }
@@ -145,10 +193,30 @@ fn flip_cost(order: Order, quantity: Int, size: Size, pieces: Int) -> u32 {
   u32.of(fixed + scaled_distance * steps_per_piece / order.ratio_total) else fail TooLarge {}
 }
 
+// The cost of emptying a cell whose share is under one piece. The fixed part is more than a whole
+// cycle of flips can cost, so the flow leaves the fewest gaps. Besides that, emptying the cell is a
+// change if the old table had a piece there, and undoes one if it didn't.
+fn gap_cost(order: Order, quantity: Int, size: Size, old_pieces: Int) -> i128 {
+  proved require size < order.ratios.size
+  proved require is_rounded_share(order, quantity, size, 0),
+    is_rounded_share(order, quantity, size, 1)
+  claim never panics
+  claim if succeeds { result > 0 }
+
+  longest_cycle = 2 * i128(min(order.quantities.size, order.ratios.size))
+  fixed = longest_cycle * (longest_cycle + 1) * steps_per_piece
+  if old_pieces == 0 {
+    fixed - flip_cost(order, quantity, size, 1)
+  } else {
+    fixed + flip_cost(order, quantity, size, 0)
+  }
+}
+
 const source = 0
 const sink = 1
 const max_nodes = 1 << 30
 const max_capacity = Int(u32.max_value())
+const max_cost = u32.max_value()
 
 type Network {
   node_count: Size = 2,  // The source and the sink are always there.
@@ -170,6 +238,21 @@ fn Network.add_edge(edit self, from: Size, to: Size, capacity: u32 = 1, cost: u3
   @capacities.push(capacity)
   @costs.push(cost)
   @edges.size - 1
+}
+
+// Adds an edge for one piece, as several in a row if one can't hold the cost. Returns the last.
+fn Network.add_costly_edge(edit self, from: Size, to: Size, cost: i128) -> Size {
+  proved require cost >= 0
+
+  var start = from, left = cost
+  while left > max_cost {
+    end = @add_node()
+    _ = @add_edge(start, end, cost: max_cost)
+    start = end
+    left -= max_cost
+  }
+
+  @add_edge(start, to, cost: u32(left))
 }
 
 // Gives a node pieces that it has to pass on, or if `count` is negative, a need for that many.

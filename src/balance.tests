@@ -49,6 +49,17 @@ test "a network that's too large for the library is refused, and not cut down" {
   expect network.add_spare(source, 1 << 32) fails TooLarge {}
 }
 
+test "an edge's cost can be past 32 bits" {
+  (cost, other_cost) = each((1 << 32, (1 << 32) - 1), (3 << 32, 2 << 32), ((3 << 32) + 1, 3 << 32))
+  var network = Network {}
+  start = network.add_node()
+  network.add_spare(start, 1)
+  dearer = network.add_costly_edge(start, sink, cost)
+  cheaper = network.add_costly_edge(start, sink, other_cost)
+  flows = network.cheapest_flows()
+  expect flows[dearer] == 0 and flows[cheaper] == 1
+}
+
 // The model is written from SPEC.md, and calls none of the program's code.
 
 fn model_roundings(pieces: Int, ratios: [Int], size: Int) -> List<Int> {
@@ -153,7 +164,13 @@ test "any old table is mended by moving the fewest pieces" (seed: u64) {
 // changes that each keep the balance: a color adds a piece in one size, which takes one from
 // another color, and so on back to the first. So a table is the best if no such round lowers its
 // cost, and Bellman-Ford's search finds one if there is one.
-fn model_can_improve(quantities: [Int], ratios: [Int], old_cells: Table, cells: Table) -> Bool {
+fn model_can_improve(
+  quantities: [Int],
+  ratios: [Int],
+  old_cells: Table,
+  cells: Table,
+  every_size: Bool = false,
+) -> Bool {
   first_size = quantities.size
   spare = first_size + ratios.size  // A round passes through here to change two sizes' totals.
   var changes = List<(Int, Int, Int)>()
@@ -166,8 +183,10 @@ fn model_can_improve(quantities: [Int], ratios: [Int], old_cells: Table, cells: 
       was = old_cells[color][size]
       now = cells[color][size]
       for other in model_roundings(quantity, ratios, size) {
-        cost = model_cell_cost(quantity, ratios, size, was, other)
+        var cost = model_cell_cost(quantity, ratios, size, was, other)
           - model_cell_cost(quantity, ratios, size, was, now)
+        if every_size and other == 0 { cost += model_gap_cost }
+        if every_size and now == 0 { cost -= model_gap_cost }
         if other > now { changes.push((color, first_size + size, cost)) }
         if other < now { changes.push((first_size + size, color, cost)) }
       }
@@ -183,6 +202,8 @@ fn model_can_improve(quantities: [Int], ratios: [Int], old_cells: Table, cells: 
 
   true
 }
+
+const model_gap_cost = 1_000_000_000_000_000  // This outweighs any changes.
 
 // A cell's part of `model_cost`, as one number in which a piece outweighs any distance.
 fn model_cell_cost(quantity: Int, ratios: [Int], size: Int, was: Int, now: Int) -> Int {
@@ -223,12 +244,117 @@ test "a larger old table that's rounded at random gets the best table too" (seed
   var rng = random.new(seed)
   quantities = random_numbers(edit rng, 12, below: 1000)
   ratios = random_numbers(edit rng, 11, below: 100) + [1]
-  old_cells = quantities.map(quantity => List.filled_by(ratios.size, size => {
-    roundings = model_roundings(quantity, ratios, size)
-    Pieces(roundings[rng.below(roundings.size)])
-  }))
-
+  old_cells = rounded_at_random(edit rng, quantities, ratios)
   cells = rebalance_by_flow(order_of(quantities, ratios), old_cells)
   expect model_balances(quantities, ratios, cells)
   expect not model_can_improve(quantities, ratios, old_cells, cells)
+}
+
+// The rest is about --every-size.
+
+fn with_every_size(quantities: [Int], ratios: [Int]) -> Table {
+  order = order_of(quantities, ratios)
+  rebalance(order, old_table(order.quantities, order.ratios), every_size: true)
+}
+
+const bell = [2, 25, 40, 30, 3]
+
+test "a gap is filled from the same color, or from another" {
+  expect with_every_size([120, 16], bell) == [[2, 30, 48, 36, 4], [1, 4, 6, 4, 1]]
+  expect with_every_size([130, 12, 20], [3, 22, 35, 28, 12])
+    == [[3, 29, 46, 36, 16], [1, 3, 4, 3, 1], [1, 4, 7, 6, 2]]
+}
+
+test "a balanced old table is kept, though its gap could be filled" {
+  expect model_balances([120, 17], bell, [[2, 30, 48, 36, 4], [1, 4, 6, 5, 1]])
+  expect with_every_size([120, 17], bell) == [[2, 30, 48, 36, 4], [0, 4, 7, 5, 1]]
+}
+
+test "a color that's too small for every size doesn't stop another from getting them" {
+  expect with_every_size([120, 16, 2], bell)[1..] == [[1, 4, 6, 4, 1], [0, 0, 1, 1, 0]]
+}
+
+// The shares are 0.22, 0.33 and 10.45.
+test "a gap stays if filling it would take another cell below its share" {
+  expect with_every_size([11], [2, 3, 95]) == [[0, 1, 10]]
+}
+
+// The first size's share is 0.96, and the last one's is 1.44.
+test "a gap stays if filling it would take a size past its share" {
+  cells = with_every_size([16, 16, 16], bell)
+  expect model_balances([16, 16, 16], bell, cells)
+  expect cells.sum(row => row[0]) == 1 and cells.sum(row => row[4]) == 2
+}
+
+fn model_gaps(quantities: [Int], ratios: [Int], cells: Table) -> Int {
+  var count = 0
+  for color, row in cells {
+    for size, cell in row {
+      if cell < 1 and quantities[color] != 0 and ratios[size] != 0 { count += 1 }
+    }
+  }
+
+  count
+}
+
+// Also checks the search for a better table, and that `rebalance` isn't covering up for the flow.
+fn expect_fullest_table(quantities: [Int], ratios: [Int], old_cells: Table) {
+  order = order_of(quantities, ratios)
+  tables = model_tables(quantities, ratios)
+  costs = tables.map(cells => {
+    (model_gaps(quantities, ratios, cells), model_cost(quantities, ratios, old_cells, cells))
+  })
+
+  var best = List<Table>()
+  for at, cells in tables {
+    if costs[at] == costs.min() { best.push(cells) }
+  }
+
+  expect best.has(shift_pieces(order, old_cells, every_size: true))
+  cells = rebalance(order, old_cells, every_size: true)
+  if tables.has(old_cells) { expect cells == old_cells } else { expect best.has(cells) }
+  for other in tables {
+    expect model_can_improve(quantities, ratios, old_cells, other, true) != best.has(other)
+  }
+}
+
+test "every small order gets the best of its tables with the fewest gaps" {
+  ratios = [each(0..3), each(1..4), each(1, 3, 8)]
+  for first in 0..7 {
+    for second in 0..=first {
+      for third in 0..=second {
+        order = order_of([second, first, third], ratios)
+        old_cells = old_table(order.quantities, order.ratios)
+        expect_fullest_table([second, first, third], ratios, old_cells)
+      }
+    }
+  }
+}
+
+fn rounded_at_random(edit rng: random.Rng, quantities: [Int], ratios: [Int]) -> Table {
+  quantities.map(quantity => List.filled_by(ratios.size, size => {
+    roundings = model_roundings(quantity, ratios, size)
+    Pieces(roundings[rng.below(roundings.size)])
+  }))
+}
+
+test "an old table that's rounded at random gets the fewest gaps too" (seed: u64) {
+  var rng = random.new(seed)
+  quantities = random_numbers(edit rng, 3, below: 25)
+  ratios = random_numbers(edit rng, 2, below: 4) + random_numbers(edit rng, 1, below: 30) + [17]
+  expect_fullest_table(quantities, ratios, rounded_at_random(edit rng, quantities, ratios))
+}
+
+test "a larger order gets the best of its tables with the fewest gaps" (seed: u64) {
+  var rng = random.new(seed)
+  color_count = 1 + rng.below(40)
+  size_count = rng.below(20)
+  quantities = List.filled_by(color_count, _ => rng.below([10, 100, 1000][rng.below(3)]))
+  ratios = List.filled_by(size_count, _ => rng.below([4, 60][rng.below(2)])) + [1]
+  order = order_of(quantities, ratios)
+  old_cells = old_table(order.quantities, order.ratios)
+  if model_balances(quantities, ratios, old_cells) { return }
+  cells = rebalance(order, old_cells, every_size: true)
+  expect model_balances(quantities, ratios, cells)
+  expect not model_can_improve(quantities, ratios, old_cells, cells, every_size: true)
 }

@@ -34,6 +34,15 @@ pub spec fn balances(order: Order, cells: Table) -> Bool {
     and cells_are_rounded(order, cells)
 }
 
+// A gap is a cell with no piece, though its color was ordered and its size is wanted.
+pub spec fn gaps(order: Order, cells: Table) -> Int {
+  range_list(0, order.quantities.size).sum(color => {
+    range_list(0, order.ratios.size).count(size => {
+      cells[color][size] == 0 and order.quantities[color] > 0 and order.ratios[size] > 0
+    })
+  })
+}
+
 // Whether the table has one cell for each of the order's colors and sizes.
 pub fn fits(order: Order, cells: Table) -> Bool {
   claim result
@@ -75,6 +84,20 @@ pub fn size_total(cells: Table, size: Size) -> i128 {
   claim result == cells.sum(row => row[size])
 
   cells.sum(row => i128(row[size]))
+}
+
+pub fn count_gaps(order: Order, cells: Table) -> i128 {
+  require fits(order, cells)
+  claim result == gaps(order, cells)
+
+  var count: i128 = 0
+  for color, quantity in order.quantities {
+    for size, ratio in order.ratios {
+      if cells[color][size] == 0 and quantity > 0 and ratio > 0 { count += 1 }
+    }
+  }
+
+  count
 }
 
 pub fn is_balanced(order: Order, cells: Table) -> Bool {

@@ -26,3 +26,9 @@ test "a table of another shape doesn't balance" {
   order = order_of([2], [1, 1])
   expect not is_balanced(order, each([], [[2]], [[1, 1, 0]], [[1, 1], [0, 0]]))
 }
+
+test "an empty cell is a gap, unless its color's quantity or its size's ratio is 0" {
+  order = order_of([2, 0, 1], [1, 0, 1])
+  expect count_gaps(order, [[1, 0, 1], [0, 0, 0], [1, 0, 1]]) == 0
+  expect count_gaps(order, [[2, 0, 0], [0, 0, 0], [0, 0, 1]]) == 2
+}
