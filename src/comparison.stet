@@ -52,8 +52,11 @@ spec fn is_in_table_order(found: [Difference]) -> Bool {
   }
 }
 
-pub fn Comparison.of(order: Order, allowance: Percent) -> Comparison {
+pub fn Comparison.of(order: Order, allowance: Percent, every_size: Bool = false) -> Comparison {
   claim if succeeds { result.order == order and result.allowance == allowance }
+  claim if succeeds {
+    result.new_cells == balance.rebalance(order, result.old_cells, every_size)
+  }
 
   // The old table and both sets of cutting quantities are the Python module's own answers.
   claim if succeeds {
@@ -63,7 +66,7 @@ pub fn Comparison.of(order: Order, allowance: Percent) -> Comparison {
   }
 
   old_cells = factory.old_table(order.quantities, order.ratios)
-  new_cells = balance.rebalance(order, old_cells)
+  new_cells = balance.rebalance(order, old_cells, every_size)
   old_cut = factory.cutting_table(old_cells, allowance)
   new_cut = factory.cutting_table(new_cells, allowance)
   differences = find_differences(old_cut, new_cut, order.ratios.size)

@@ -1,4 +1,5 @@
-// breakdown [--allowance PERCENT] [--carton PIECES [--packing ratio|solid] [--one-color]] [ORDER]
+// breakdown [--allowance PERCENT] [--every-size]
+//   [--carton PIECES [--packing ratio|solid] [--one-color]] [ORDER]
 //
 // Reads an order, and prints its balanced table and the surpluses and shortages of the old one.
 // With a carton's size, it prints a packing list too.
@@ -18,6 +19,7 @@ import ./report
 data Options {
   file: cli.File?,
   allowance: Percent = 3,  // the extra to cut for spoilage
+  every_size: Bool,        // give each color a piece in every size, where the balancing rules allow
   carton: Capacity?,       // add a packing list, with up to this many pieces in a carton
   packing: Method?,        // how to pack the cartons, ratio by default
   one_color: Bool,         // allow only one color in a carton
@@ -70,8 +72,8 @@ fn read_order(file: cli.File?) -> Order {
   }
 }
 
-fn compare(order: Order, allowance: Percent) -> Comparison {
-  Comparison.of(order, allowance) catch e {
+fn compare(order: Order, allowance: Percent, every_size: Bool) -> Comparison {
+  Comparison.of(order, allowance, every_size) catch e {
     fail match e {
       factory.TooManyPieces(_) => Failure {
         cause: :invalid_order,
@@ -97,9 +99,10 @@ fn pack(comparison: Comparison, wanted: Packing) -> PackingList {
 fn run(options: Options) {
   // It prints the report for this order and these options, and nothing else.
   claim if succeeds {
-    any Comparison.of(compared, allowance) returned comparison {
+    any Comparison.of(compared, allowance, every_size) returned comparison {
       Order.parse returned compared
         and allowance == options.allowance
+        and every_size == options.every_size
         and if requested_packing(options) is some(wanted) {
           PackingList.of(compared, comparison.new_cells, wanted) returns list
             and io.printed() == report.text(comparison, list).bytes
@@ -110,7 +113,7 @@ fn run(options: Options) {
   }
 
   order = read_order(options.file)
-  comparison = compare(order, options.allowance)
+  comparison = compare(order, options.allowance, options.every_size)
   packing_list = requested_packing(options).map(wanted => pack(comparison, wanted))
   io.write_stdout(report.text(comparison, packing_list)) catch e {
     fail Failure { cause: :output_lost, message: "the output is incomplete: {e}" }

@@ -378,3 +378,229 @@ test "an allowance that takes pieces away is reported with 4" with scenarios {
       == refusal(4, "the factory's module failed: its allowance takes pieces away")
   })
 }
+
+const bell_sizes = "size,XS,2\nsize,S,25\nsize,M,40\nsize,L,30\nsize,XL,3\n"
+
+fn navy_and_red(red: Int) -> Text { "{header}color,Navy,120\ncolor,Red,{red}\n{bell_sizes}" }
+
+test "--every-size gives a small color its missing size" with scenarios {
+  expected = """
+    New table
+    Color  XS   S   M   L  XL  Total
+    Navy    2  30  48  36   4    120
+    Red     1   4   6   4   1     16
+    Total   3  34  54  40   5    136
+
+    New cutting quantities, with 3% allowance
+    Color  XS   S   M   L  XL  Total
+    Navy    3  31  50  38   5    127
+    Red     2   5   7   5   2     21
+    Total   5  36  57  43   7    148
+
+    Old cutting quantities, with 3% allowance
+    Color  XS   S   M   L  XL  Total
+    Navy    3  31  50  38   5    127
+    Red     0   5   7   6   0     18
+    Total   3  36  57  44   5    145
+
+    Surpluses and shortages in the old cut
+    Color  Size  Old  New  Surplus  Shortage
+    Red    XS      0    2                  2
+    Red    L       6    5        1
+    Red    XL      0    2                  2
+    Total                        1         4
+
+    Totals that the old table missed, before the allowance
+    Kind   Name  Ordered  Old  Surplus  Shortage
+    Color  Red        16   15                  1
+
+    """
+
+  with_tool(() => {
+    write_file("order.csv", navy_and_red(16))
+    expect run_command("--every-size order.csv") == CommandResult { stdout: expected }
+  })
+}
+
+test "without --every-size, the small color keeps its gap" with scenarios {
+  expected = """
+    New table
+    Color  XS   S   M   L  XL  Total
+    Navy    2  30  48  36   4    120
+    Red     0   4   6   5   1     16
+    Total   2  34  54  41   5    136
+
+    New cutting quantities, with 3% allowance
+    Color  XS   S   M   L  XL  Total
+    Navy    3  31  50  38   5    127
+    Red     0   5   7   6   2     20
+    Total   3  36  57  44   7    147
+
+    Old cutting quantities, with 3% allowance
+    Color  XS   S   M   L  XL  Total
+    Navy    3  31  50  38   5    127
+    Red     0   5   7   6   0     18
+    Total   3  36  57  44   5    145
+
+    Surpluses and shortages in the old cut
+    Color  Size  Old  New  Surplus  Shortage
+    Red    XL      0    2                  2
+    Total                        0         2
+
+    Totals that the old table missed, before the allowance
+    Kind   Name  Ordered  Old  Surplus  Shortage
+    Color  Red        16   15                  1
+
+    """
+
+  with_tool(() => {
+    write_file("order.csv", navy_and_red(16))
+    expect run_command("order.csv") == CommandResult { stdout: expected }
+  })
+}
+
+test "another color makes way for the piece" with scenarios {
+  expected = """
+    New table
+    Color  XS   S   M   L  XL  Total
+    Navy    3  29  46  36  16    130
+    Red     1   3   4   3   1     12
+    Gold    1   4   7   6   2     20
+    Total   5  36  57  45  19    162
+
+    New cutting quantities, with 3% allowance
+    Color  XS   S   M   L  XL  Total
+    Navy    4  30  48  38  17    137
+    Red     2   4   5   4   2     17
+    Gold    2   5   8   7   3     25
+    Total   8  39  61  49  22    179
+
+    Old cutting quantities, with 3% allowance
+    Color  XS   S   M   L  XL  Total
+    Navy    5  30  48  38  17    138
+    Red     0   4   5   4   2     15
+    Gold    2   5   8   7   3     25
+    Total   7  39  61  49  22    178
+
+    Surpluses and shortages in the old cut
+    Color  Size  Old  New  Surplus  Shortage
+    Navy   XS      5    4        1
+    Red    XS      0    2                  2
+    Total                        1         2
+
+    Totals that the old table missed, before the allowance
+    Kind   Name  Ordered  Old  Surplus  Shortage
+    Color  Navy      130  131        1
+    Color  Red        12   11                  1
+
+    """
+
+  order = header
+    + "color,Navy,130\ncolor,Red,12\ncolor,Gold,20\n"
+    + "size,XS,3\nsize,S,22\nsize,M,35\nsize,L,28\nsize,XL,12\n"
+  with_tool(() => {
+    expect run_command("--every-size", input: order) == CommandResult { stdout: expected }
+  })
+}
+
+test "--every-size gives nothing to a color or a size with an amount of 0" with scenarios {
+  expected = """
+    New table
+    Color  XS   S   M  L  XL  Total
+    Navy    4  38  60  0  48    150
+    Gold    0   0   0  0   0      0
+    Red     1   3   6  0   4     14
+    Total   5  41  66  0  52    164
+
+    New cutting quantities, with 2.5% allowance
+    Color  XS   S   M  L  XL  Total
+    Navy    5  39  62  0  50    156
+    Gold    0   0   0  0   0      0
+    Red     2   4   7  0   5     18
+    Total   7  43  69  0  55    174
+
+    Old cutting quantities, with 2.5% allowance
+    Color  XS   S   M  L  XL  Total
+    Navy    6  39  62  0  50    157
+    Gold    0   0   0  0   0      0
+    Red     0   5   7  0   5     17
+    Total   6  44  69  0  55    174
+
+    Surpluses and shortages in the old cut
+    Color  Size  Old  New  Surplus  Shortage
+    Navy   XS      6    5        1
+    Red    XS      0    2                  2
+    Red    S       5    4        1
+    Total                        2         2
+
+    Totals that the old table missed, before the allowance
+    Kind   Name  Ordered  Old  Surplus  Shortage
+    Color  Navy      150  151        1
+    Size   S          41   42        1
+
+    """
+
+  order = header
+    + "color,Navy,150\ncolor,Gold,0\ncolor,Red,14\n"
+    + "size,XS,3\nsize,S,25\nsize,M,40\nsize,L,0\nsize,XL,32\n"
+  with_tool(() => {
+    expect run_command("-a 2.5 --every-size", input: order) == CommandResult { stdout: expected }
+  })
+}
+
+test "--every-size keeps a balanced old table that has no gaps" with scenarios {
+  expected = """
+    New table
+    Color   S   M   L  XL  Total
+    Navy   10  20  20  10     60
+    Red     2   4   4   2     12
+    Total  12  24  24  12     72
+
+    New cutting quantities, with 3% allowance
+    Color   S   M   L  XL  Total
+    Navy   11  21  21  11     64
+    Red     3   5   5   3     16
+    Total  14  26  26  14     80
+
+    The old table already balances, so it's kept.
+
+    """
+
+  order = header + "color,Navy,60\ncolor,Red,12\n" + "size,S,1\nsize,M,2\nsize,L,2\nsize,XL,1\n"
+  with_tool(() => {
+    expect run_command("--every-size", input: order) == CommandResult { stdout: expected }
+  })
+}
+
+test "the table with every size is the one that's packed" with scenarios {
+  list = """
+    Packing list, up to 24 in a carton
+    Cartons  Kind   Color  XS   S   M   L  XL  Each  Count  Pieces
+    1        Solid  Navy    0  24   0   0   0    24      1      24
+    2-3      Solid  Navy    0   0  24   0   0    24      2      48
+    4        Solid  Navy    0   0   0  24   0    24      1      24
+    5        Mixed  Navy    2   6   0  12   4    24      1      24
+    6        Mixed  Red     1   4   6   4   1    16      1      16
+    Total                                                6     136
+
+    """
+
+  options = "--carton 24 --packing solid --one-color"
+  with_tool(() => expect_packing_list(options, list, "--every-size", input: navy_and_red(16)))
+}
+
+test "--every-size changes nothing if the usual table has no gaps" with scenarios {
+  with_tool(() => {
+    expect run_command("--every-size", input: shirts) == run_command("", input: shirts)
+  })
+}
+
+test "--every-size is in the help, and takes no value" with scenarios {
+  with_tool(() => {
+    expect run_command("--help").stdout.contains("\n  --every-size  ")
+    for value in ["yes", "true", ""] {
+      expect run_command("--every-size={value}", input: navy_and_red(16))
+        == refusal(2, "--every-size doesn't take a value (see --help)")
+    }
+  })
+}
