@@ -604,3 +604,35 @@ test "--every-size is in the help, and takes no value" with scenarios {
     }
   })
 }
+
+// Expects that --every-size prints the usual report, and a warning about its gaps.
+fn expect_gaps_left(order: Str, warning: Str) {
+  expect run_command("--every-size", input: order) == CommandResult {
+    stdout: run_command("", input: order).stdout,
+    stderr: "breakdown: --every-size left {warning}\n",
+  }
+}
+
+test "a balanced old table is kept with its gap, and a warning says so" with scenarios {
+  with_tool(() => {
+    expect_gaps_left(
+      navy_and_red(17),
+      "1 cell empty, since the old table already balances and is kept",
+    )
+  })
+}
+
+test "a color that's too small for every size gets its report, and a warning" with scenarios {
+  with_tool(() => {
+    expect_gaps_left(navy_and_red(2), "3 cells empty, since the table has to balance")
+  })
+}
+
+test "with --every-size, a refusal is as before, with no warning of gaps" with scenarios {
+  with_tool(() => {
+    expect run_command("--every-size -c 24", input: navy_and_red(2))
+      == refusal(2, "a ratio pack has 100 pieces, so use a larger carton or --packing solid")
+    expect run_command("--every-size --one-color", input: navy_and_red(2))
+      == refusal(2, "--one-color needs --carton (see --help)")
+  })
+}
