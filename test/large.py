@@ -57,11 +57,13 @@ def check_balance(quantities, fractions, new):
             assert is_rounded(new[color][size], quantity * fraction)
 
 
-def check_fewest_changes(quantities, fractions, old, new):
+def check_fewest_changes(quantities, fractions, old, new, every_size):
     """Checks that no round of changes would keep the balance and leave fewer cells changed.
 
-    This is model_can_improve from src/balance.tests, with a cost of 1 for each changed cell.
+    This is model_can_improve from src/balance.tests, with a cost of 1 for each changed cell. With
+    every_size, a gap costs more than changing all of the cells.
     """
+    gap_cost = len(quantities) * len(fractions) + 1 if every_size else 0
     changes = []
     for size, fraction in enumerate(fractions):
         share, total = sum(quantities) * fraction, sum(row[size] for row in new)
@@ -71,9 +73,9 @@ def check_fewest_changes(quantities, fractions, old, new):
             cell, cell_share = new[color][size], quantity * fraction
             cost = 1 if cell == old[color][size] else -1
             if cell < cell_share:
-                changes.append((f"c{color}", f"s{size}", cost))
+                changes.append((f"c{color}", f"s{size}", cost - gap_cost * (cell == 0)))
             if cell > cell_share:
-                changes.append((f"s{size}", f"c{color}", cost))
+                changes.append((f"s{size}", f"c{color}", cost + gap_cost * (cell == 1)))
 
     # A path visits each size at most once, so without such a round the costs settle by then.
     least = defaultdict(int)
@@ -84,7 +86,7 @@ def check_fewest_changes(quantities, fractions, old, new):
                 least[end], settled = least[start] + cost, False
         if settled:
             return
-    raise AssertionError("another balanced table changes fewer cells")
+    raise AssertionError("another balanced table leaves fewer gaps or changes fewer cells")
 
 
 def expected_differences(old_cut, new_cut):
@@ -113,8 +115,8 @@ def expected_misses(quantities, fractions, old):
     return rows
 
 
-def check(quantities, ratios):
-    new, new_cut, old_cut, differences, misses = run(quantities, ratios)
+def check(quantities, ratios, *options):
+    new, new_cut, old_cut, differences, misses = run(quantities, ratios, *options)
     new, new_cut, old_cut = cells_of(new), cells_of(new_cut), cells_of(old_cut)
     fractions = [Fraction(ratio, sum(ratios)) for ratio in ratios]
     old = [
@@ -123,7 +125,7 @@ def check(quantities, ratios):
     ]
 
     check_balance(quantities, fractions, new)
-    check_fewest_changes(quantities, fractions, old, new)
+    check_fewest_changes(quantities, fractions, old, new, "--every-size" in options)
     assert old_cut == [[cut(cell) for cell in row] for row in old]
     assert new_cut == [[cut(cell) for cell in row] for row in new]
     assert amounts_of(differences) == expected_differences(old_cut, new_cut)
@@ -174,3 +176,10 @@ for options in [], ["--one-color"], ["--packing", "solid"], ["--packing", "solid
     # As many pieces as an order can have, in small cartons and in the largest.
     for capacity in 12, 2**63 - 1:
         check_packing([2**62, 2**62 - 6, 5], [2, 6, 0, 10, 4], capacity, *options)
+
+# Some of these gaps can be filled, and many can't.
+quantities = [rng.randrange(1000) for _ in range(1000)]
+ratios = [rng.randrange(100) for _ in range(50)]
+check(quantities, ratios, "--every-size")
+check_packing(quantities, ratios, 24, "--every-size", "--packing", "solid")
+check([2**62, 2**61 + 1, 16, 16], [2, 25, 40, 30, 3], "--every-size")
