@@ -197,7 +197,7 @@ fn flip_cost(order: Order, quantity: Int, size: Size, pieces: Int) -> u32 {
 // cycle of flips can cost, so the flow leaves the fewest gaps. Besides that, emptying the cell is a
 // change if the old table had a piece there, and undoes one if it didn't.
 fn gap_cost(order: Order, quantity: Int, size: Size, old_pieces: Int) -> i128 {
-  proved require size < order.ratios.size
+  proved require size < order.ratios.size, not order.quantities.is_empty()
   proved require is_rounded_share(order, quantity, size, 0),
     is_rounded_share(order, quantity, size, 1)
   claim never panics
