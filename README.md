@@ -56,6 +56,24 @@ Then come the new and old cutting quantities, and what the old table got wrong:
     Color  Navy       500  499                  1
     Color  White      248  249        1
 
+A small color often gets no piece in the smallest or the largest size. `--every-size` fills such
+gaps, and other cells make way, in that color or another. For Navy 120 and Red 16 at 2:25:40:30:3,
+Red becomes 1, 4, 6, 4 and 1 instead of 0, 4, 6, 5 and 1. A size whose ratio is 0 still gets
+nothing, and so does a color whose quantity is 0. The option works with any of the others, and the
+new cutting quantities, the surpluses and shortages and the packing list all follow the new table.
+
+The balancing rules come first, so a gap can stay for two reasons:
+- The old table already balances, and so it's kept. That happens with Red 17 in the same order.
+- No balanced table is free of gaps, as when a color has fewer pieces than there are sizes. The new
+  table then has as few as it can.
+
+Either way the report is printed and the exit code is 0, but a line on standard error says so:
+
+    breakdown: --every-size left 1 cell empty, since the old table already balances and is kept
+
+An order with gaps takes up to about twice as long with the option. That grows once there are over
+1,000 colors and 1,000 sizes: 1,200 of each took 100 seconds, against 17 without it.
+
 To end the report with a packing list, give the most pieces that a carton holds, as in `--carton 24`
 or `-c 24`. What's packed is the new table, since the allowance isn't shipped.
 
@@ -99,6 +117,9 @@ memory doesn't run out. They say that a report is right, but not that one is pri
   (src/fallback.stet) would take over, and that's proved to end with one that does. Outside the
   library, the shifting can't panic.
 - An old table that already balances is kept, and the report says that it's kept only then.
+- All of that holds with `--every-size` too. The option never leaves more gaps than the usual table
+  has, and only changes that table if it leaves fewer, since the two are compared on every run.
+  That it fills any gap is only tested.
 - The old table and both sets of cutting quantities are Python's own answers, for this order and
   this allowance.
 - Unless the old table is kept, the report has a row for each cell whose cutting quantity differs,
@@ -129,6 +150,8 @@ the program exits with 4.
   better table on orders of up to 1,000 colors and 50 sizes, which take about a second. Which of the
   tables with the fewest changes it takes is tested up to 40 colors and 20 sizes. The slower search
   doesn't try for the fewest, and no order is known to need it.
+- That `--every-size` leaves the fewest gaps that a balanced table can, and then changes the fewest
+  cells, closest to their shares. That's compared in the same ways, on orders of the same sizes.
 - Which pieces go in which carton: that a ratio carton has as many packs as fit, that a solid one
   has a single size, that there are as many of those as can be filled, and how the mixed ones are
   filled. That's compared with a model that packs one piece at a time, as are the cartons' order,
@@ -140,5 +163,5 @@ the program exits with 4.
   are accepted, and that the only row or column printed as Total is the table's own.
 - Lining up the report's cells, joining its sections, adding the packing list to them, and the
   numbers in its titles. The whole report is compared with a plain model's on generated orders.
-- The messages and exit codes. For 4, the built program is run with a Python module that raises,
-  exits, can't load or gives an unusable answer.
+- The messages and exit codes, and that the warning about gaps is printed. For 4, the built program
+  is run with a Python module that raises, exits, can't load or gives an unusable answer.
