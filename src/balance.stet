@@ -58,7 +58,7 @@ pub fn rebalance(order: Order, old_cells: Table, every_size: Bool = false) -> Ta
   if count_gaps(order, filled) < count_gaps(order, usual) { filled } else { usual }
 }
 
-// Asking for every size never costs a shop one, and only changes the table if that fills a gap.
+// Asking for every size never leaves more gaps, and only changes the table if that leaves fewer.
 pub proof fn every_size_only_fills_gaps(order: Order, old_cells: Table) {
   require fits(order, old_cells)
 
