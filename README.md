@@ -103,35 +103,35 @@ It exits with 0 after a report, 1 for a mistake in the order, 2 for a wrong opti
 can't be read, 3 if output was lost, and 4 if the Python module fails or gives an unusable answer.
 
 ## How sure it is
-The proofs start from the order as it was read, and end at the report's cells. They assume that
-memory doesn't run out. They say that a report is right, but not that one is printed.
+The proofs start from the order and the options as they were read, and end at the report's cells.
+They assume that memory doesn't run out. They say that a report is right, but not that the program
+finishes or prints one.
 
-**Proved,** for every order and whatever Python returns:
+**Proved,** for every order, with or without `--every-size`, and whatever Python returns:
 - No color or size has a name that matches one on the program's list of totals. The list itself, and
   which names match, are only tested.
 - In the new table, every color adds up to its ordered quantity, and every size total and every cell
   is its exact share rounded up or down. So the table's total is the order's, and a size whose ratio
   is 0 gets nothing.
-- Any old table can be shifted into such a table, as long as the graph library's least-cost flow
-  returns. That flow's table is checked on every run. If it didn't balance, a slower search
-  (src/fallback.stet) would take over, and that's proved to end with one that does. Outside the
-  library, the shifting can't panic.
+- Balancing refuses no order, and can't crash outside the graph library that it uses. The library's
+  table is checked on every run. If it didn't balance, a slower search (src/fallback.stet) would
+  take over, and that always finds one that does.
 - An old table that already balances is kept, and the report says that it's kept only then.
-- All of that holds with `--every-size` too. The option never leaves more gaps than the usual table
-  has, and only changes that table if it leaves fewer, since the two are compared on every run.
-  That it fills any gap is only tested.
+- `--every-size` changes the usual table only if that leaves fewer gaps. The two tables are compared
+  on every run. That the option fills any gap is only tested.
 - The old table and both sets of cutting quantities are Python's own answers, for this order and
   this allowance.
 - Unless the old table is kept, the report has a row for each cell whose cutting quantity differs,
   once, and for no other cell. The row has the right names and quantities, with the amount under
   Surplus or Shortage as it should be, and the Total row has the sum of each.
-- It has a row for each color or size total that the old table missed, with the right amount in the
-  right column, and for no other.
+- The report has a row for each color or size total that the old table missed, with the right amount
+  in the right column, and for no other.
 - Each table has its own cells and their totals, and is under its own title.
 - The cartons hold exactly the new table: in every color and size, no piece is lost, added or packed
   twice.
 - No carton is empty or holds more than `--carton` allows. Only a Mixed one can hold two colors, and
-  with `--one-color` none does.
+  with `--one-color` none does. Passing `--carton`, `--packing` and `--one-color` on to the code
+  that packs is only tested.
 - Every ratio carton is exactly in the buyer's ratio. A carton is refused as too small just when
   ratio cartons are wanted and no pack fits in it.
 - The packing list's rows show those cartons and no others, numbered from 1 without a gap. Each row
@@ -143,13 +143,13 @@ the program exits with 4.
 - No cell is cut short of the pieces that it needs.
 
 **Only tested:**
-- That a good order gets its report: the checks above let good answers through, and nothing panics
-  as the report is made.
-- That the library's flow returns, without a panic, and that its table balances and changes the
-  fewest cells. That's compared with a list of all tables on small orders, and with a search for a
-  better table on orders of up to 1,000 colors and 50 sizes, which take about a second. Which of the
-  tables with the fewest changes it takes is tested up to 40 colors and 20 sizes. The slower search
-  doesn't try for the fewest, and no order is known to need it.
+- That a good order gets its report: the checks above let good answers through, nothing hangs, and
+  neither the graph library nor the making of the report crashes.
+- That the library's table balances and changes the fewest cells. That's compared with a list of all
+  tables on small orders, and with a search for a better table on orders of up to 1,000 colors and
+  50 sizes, which take about a second. Which of the tables with the fewest changes it takes is
+  tested up to 40 colors and 20 sizes. The slower search doesn't try for the fewest, and no order is
+  known to need it.
 - That `--every-size` leaves the fewest gaps that a balanced table can, and then changes the fewest
   cells, closest to their shares. That's compared in the same ways, on orders of the same sizes.
 - Which pieces go in which carton: that a ratio carton has as many packs as fit, that a solid one
