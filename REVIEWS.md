@@ -35,3 +35,49 @@ README.md or NOTES.md describes each of these, so none is counted as a bug. Each
    still waiting after 30 seconds. Today's module doesn't hang.
 7. **A solid list can use up the memory.** 1,000 colors in 300 sizes took over 8 GB. The last ticket
    says that this needs no limit.
+
+## 2027-01-07, at 9f83012
+**No bug found.** This second review looked where the one above didn't, whose seven questions are
+still open.
+
+### What was tried, on the released program
+- Shipping it: folders with odd names, a link on the PATH, an empty environment, other locales and
+  Python settings, one core, and 40 runs at once. Each gave the same report.
+- Disturbing a run: four signals, a pause, killing Python, and overwriting the order. Also typing the
+  order at a terminal, and pipes that don't block. Only a whole and right report came with exit code
+  0, and no process was left behind.
+- Changing one thing in each of 600 orders. Scaling the ratio, adding a color and a size of 0, or
+  adding an allowance and cartons never changed the table. Listing the rows backwards only changed
+  which of the equally good tables was taken.
+- Orders that are all ties, or very lopsided, such as 1 color in 100,000 sizes. All 56 balanced, with
+  and without `--every-size`. On 25 more, of up to a million cells, the slowest took 14 seconds, and
+  the option added at most about 60%.
+- Other programs' exports (semicolons, UTF-16, old Mac line ends, an empty last column) and amounts
+  such as 1.000, which were all refused. Also inch marks, names of several lines, sizes named like
+  the report's columns, and about 50 ways to write the options.
+- Reading the report as it's drawn on a screen, which led to the first question below.
+
+### For the owner to decide
+Neither README.md nor NOTES.md describes these. The worst is first.
+1. **With an Arabic or Hebrew color, a viewer can show the numbers under the wrong sizes.** Rename
+   White to أبيض in examples/shirts.csv. Its new cut is 23, 71, 117 and 47 in S, M, L and XL, and the
+   report's text has them in that order. But a viewer that follows Unicode's rules for right-to-left
+   text turns the row around, and not the header. Drawn by Pango, as GTK programs draw text, it was:
+
+       Color   S    M    L   XL  Total
+       Navy   48  141  234   94    517
+       258    47   117  71   23   (name)
+
+   So 47 stands under S, and 23 under XL. The differences and the packing list turn around too.
+   Typing a left-to-right mark after the name doesn't help, since the report drops it. This isn't
+   counted as a bug because the text is right and the rest depends on the viewer. If orders can have
+   such names, it should be mended. Can they?
+2. **Two stray quotes can swallow the rows between them.** In examples/shirts.csv, write `"Navy` and
+   `Red"`. That's valid CSV for one name of three lines, so 132 shirts are planned instead of 880,
+   with exit code 0. The only sign is the name, printed as `Navy,500�color,White,248�color,Red`. An
+   inch mark can be the second quote, as in `size,32",2`. One stray quote is refused. Should a name
+   with a line break be refused too?
+3. **If Python can't start, the exit code is 2 and not 4.** That happens if the program is renamed or
+   copied without its folder, or unzipped by a tool that drops permissions. The message says what's
+   wrong, but a script would take it for a wrong option or an unreadable order. Should README.md
+   say so?
