@@ -636,3 +636,161 @@ test "with --every-size, a refusal is as before, with no warning of gaps" with s
       == refusal(2, "--one-color needs --carton (see --help)")
   })
 }
+
+// Puts each right-to-left name, between its two marks, in place of a Latin one that's as wide. The
+// reports below are written with those, since an editor would turn their lines around.
+fn with_marked_names(report: Str, names: [(Str, Str)]) -> Text {
+  var marked = copy report
+  for (stand_in, name) in names { marked = marked.replace(stand_in, "\u{200e}{name}\u{200e}") }
+  marked
+}
+
+test "an Arabic color is between left-to-right marks in every table" with scenarios {
+  report = """
+    New table
+    Color   S    M    L   XL  Total
+    Navy   46  136  227   91    500
+    WHIT   22   68  113   45    248
+    Red    12   36   60   24    132
+    Total  80  240  400  160    880
+
+    New cutting quantities, with 3% allowance
+    Color   S    M    L   XL  Total
+    Navy   48  141  234   94    517
+    WHIT   23   71  117   47    258
+    Red    13   38   62   25    138
+    Total  84  250  413  166    913
+
+    Old cutting quantities, with 3% allowance
+    Color   S    M    L   XL  Total
+    Navy   47  141  234   94    516
+    WHIT   24   71  117   47    259
+    Red    13   38   62   25    138
+    Total  84  250  413  166    913
+
+    Surpluses and shortages in the old cut
+    Color  Size  Old  New  Surplus  Shortage
+    Navy   S      47   48                  1
+    WHIT   S      24   23        1
+    Total                        1         1
+
+    Totals that the old table missed, before the allowance
+    Kind   Name  Ordered  Old  Surplus  Shortage
+    Color  Navy      500  499                  1
+    Color  WHIT      248  249        1
+
+    Packing list, up to 24 in a carton
+    Cartons  Kind   Color  S  M   L  XL  Each  Count  Pieces
+    1-22     Ratio  Navy   2  6  10   4    22     22     484
+    23-33    Ratio  WHIT   2  6  10   4    22     11     242
+    34-39    Ratio  Red    2  6  10   4    22      6     132
+    40       Mixed  Navy   2  4   7   3    16      1      16
+    40       Mixed  WHIT   0  2   3   1     6              6
+    Total                                         40     880
+
+    """
+
+  white = "أبيض"
+  with_tool(() => {
+    write_file("order.csv", "{header}{colors.replace("White", white)}{sizes}")
+    expect run_command("--carton 24 order.csv")
+      == CommandResult { stdout: with_marked_names(report, [("WHIT", white)]) }
+  })
+}
+
+test "Hebrew sizes are marked too, inside their padding" with scenarios {
+  report = """
+    New table
+    Color  SML  MEDIUM  LRGE  Total
+    Navy     8      21    16     45
+    WHT      4      11     8     23
+    Red      3       6     5     14
+    Total   15      38    29     82
+
+    New cutting quantities, with 10% allowance
+    Color  SML  MEDIUM  LRGE  Total
+    Navy     9      24    18     51
+    WHT      5      13     9     27
+    Red      4       7     6     17
+    Total   18      44    33     95
+
+    Old cutting quantities, with 10% allowance
+    Color  SML  MEDIUM  LRGE  Total
+    Navy     9      22    18     49
+    WHT      5      11     9     25
+    Red      4       7     6     17
+    Total   18      40    33     91
+
+    Surpluses and shortages in the old cut
+    Color  Size    Old  New  Surplus  Shortage
+    Navy   MEDIUM   22   24                  2
+    WHT    MEDIUM   11   13                  2
+    Total                          0         4
+
+    Totals that the old table missed, before the allowance
+    Kind   Name     Ordered  Old  Surplus  Shortage
+    Color  Navy          45   44                  1
+    Color  WHT           23   22                  1
+    Size   MEDIUM  37 or 38   36                  1
+
+    Packing list, up to 20 in a carton
+    Cartons  Kind   Color  SML  MEDIUM  LRGE  Each  Count  Pieces
+    1        Solid  Navy     0      20     0    20      1      20
+    2        Mixed  Navy     8       1    11    20      1      20
+    3        Mixed  Navy     0       0     5     5      1       5
+    3        Mixed  WHT      4      11     0    15             15
+    4        Mixed  WHT      0       0     8     8      1       8
+    4        Mixed  Red      3       6     3    12             12
+    5        Mixed  Red      0       0     2     2      1       2
+    Total                                               5      82
+
+    """
+
+  white = "לבן"
+  small = "קטן"
+  medium = "בינוני"
+  large = "גדול"
+  order = header
+    + "color,Navy,45\ncolor,{white},23\ncolor,Red,14\n"
+    + "size,{small},2\nsize,{medium},5\nsize,{large},4\n"
+  expected =
+    with_marked_names(report, [("WHT", white), ("SML", small), ("MEDIUM", medium), ("LRGE", large)])
+  with_tool(() => {
+    expect run_command("-a 10 -c 20 --packing solid", input: order)
+      == CommandResult { stdout: expected }
+  })
+}
+
+test "mixed names and Arabic digits are marked, and typed marks are left out" with scenarios {
+  report = """
+    New table
+    Color       E  TN  12  Total
+    Navy DARK  10  20  30     60
+    Синий       5  10  15     30
+    RUBY 2      2   4   6     12
+    Total      17  34  51    102
+
+    New cutting quantities, with 3% allowance
+    Color       E  TN  12  Total
+    Navy DARK  11  21  31     63
+    Синий       6  11  16     33
+    RUBY 2      3   5   7     15
+    Total      20  37  54    111
+
+    The old table already balances, so it's kept.
+
+    """
+
+  navy = "Navy كحلي"
+  red = "أحمر 2"
+  eight = "٨"
+  ten = "١٠"
+  order = header
+    + "color,{navy},60\ncolor,Синий\u{200f},30\ncolor,\u{200e}{red}\u{200e},12\n"
+    + "size,{eight},1\nsize,{ten},2\nsize,12,3\n"
+  expected =
+    with_marked_names(report, [("Navy DARK", navy), ("RUBY 2", red), ("E", eight), ("TN", ten)])
+  with_tool(() => {
+    expect run_command("", input: order) == CommandResult { stdout: expected }
+  })
+}
