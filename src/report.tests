@@ -44,6 +44,59 @@ test "no stray character gets a second row or column printed as Total" {
   }
 }
 
+// A part of a name, as it's typed and as it's printed. None of them joins up with the next.
+data NamePart { typed: Text, printed: Text, is_right_to_left: Bool = false }
+
+const name_parts: List<NamePart> = [
+  NamePart { typed: "b", printed: "b" },
+  NamePart { typed: "(2  ж)", printed: "(2  ж)" },
+  NamePart { typed: "紺", printed: "紺" },
+  NamePart { typed: "e\u{301}", printed: "e\u{301}" },
+  NamePart { typed: "❤\u{200e}\u{fe0f}", printed: "❤\u{fe0f}" },
+  NamePart { typed: "\u{200e} \u{200f}", printed: " " },
+  NamePart { typed: "\u{61c}", printed: "" },
+  NamePart { typed: "\u{feff}", printed: "\u{feff}" },
+  NamePart { typed: "\u{202e}\t\u{2067}", printed: "\u{fffd}\u{fffd}\u{fffd}" },
+  NamePart { typed: "\u{5d0}\u{5b8}", printed: "\u{5d0}\u{5b8}", is_right_to_left: true },
+  NamePart { typed: "\u{628}\u{61c}", printed: "\u{628}", is_right_to_left: true },
+  NamePart { typed: "\u{668}", printed: "\u{668}", is_right_to_left: true },
+  NamePart { typed: "\u{1e900}", printed: "\u{1e900}", is_right_to_left: true },
+]
+
+// Returns the whole report for three colors and three sizes.
+fn report_with_names(names: [Text], amounts: [Int]) -> Text {
+  var csv = "kind,name,amount\n"
+  for at, name in names {
+    csv.add("{if at < 3 { "color" } else { "size" }},{name},{amounts[at]}\n")
+  }
+
+  order = Order.parse(csv)
+  comparison = Comparison.of(order, 3)
+  packing = Packing { capacity: 10, method: :solid }
+  text(comparison, PackingList.of(order, comparison.new_cells, packing))
+}
+
+test "a name is printed just where a plain one would be, and marked if it's right-to-left" (
+  seed: u64,
+) {
+  var rng = random.new(seed)
+  var names = List<Text>(), stand_ins = List<Text>(), shown = List<Text>()
+  for at, symbol in ["#", "$", "&", "*", "+", "="] {
+    var parts = List.filled_by(rng.below(4), _ => name_parts[rng.below(name_parts.size)])
+    parts.insert(rng.below(parts.size + 1), NamePart { typed: "{at}", printed: "{at}" })
+    printed = parts.map(part => part.printed).join("")
+    mark = if parts.any(part => part.is_right_to_left) { "\u{200e}" } else { "" }
+    names.push(parts.map(part => part.typed).join(""))
+    stand_ins.push(symbol.repeat(unicode.display_width(printed)))
+    shown.push("{mark}{printed}{mark}")
+  }
+
+  amounts = List.filled_by(names.size, _ => 1 + rng.below(40))
+  var expected = report_with_names(stand_ins, amounts)
+  for at, stand_in in stand_ins { expected = expected.replace(stand_in, shown[at]) }
+  expect report_with_names(names, amounts) == expected
+}
+
 // The shares are whole numbers, and the allowance doubles each cell.
 test "a surplus of any size is in the Surplus column, and the Total line adds them up" {
   Factory.breakdown.answer_next([[4, 0, 1], [0, 5, 2]])
