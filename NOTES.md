@@ -11,6 +11,11 @@ two kinds of order. Its ticket names none of those rules, so they win.
   at 2:25:40:30:3 can have only one XS among them (rule 2). For now the order still gets a balanced
   table (rule 5), with as few gaps as there can be.
 
+Rule 14 has one exception.
+- **Should the range U+FE70–FEFC end at U+FEFE?** U+FEFD and U+FEFE aren't characters yet, but
+  viewers take them as Arabic. For now the ranges are the owner's, so a name whose only
+  right-to-left character is one of those two gets no marks, and its line can turn around.
+
 ## Rules that must always hold
 1. Every color adds up to the quantity that the buyer ordered.
 2. Every size's total is its exact share of the whole order, rounded up or down.
@@ -32,6 +37,10 @@ two kinds of order. Its ticket names none of those rules, so they win.
 13. `--every-size` leaves no gap, unless rules 1 to 5 force one. A gap is a cell with no piece,
     whose color's quantity and size's ratio are both above 0. Without the option, gaps play no part
     in choosing the table.
+14. Whatever the names, a viewer that follows Unicode's rules draws each line's cells in their order
+    from left to right, whether it takes the line as left-to-right or goes by its first strong
+    character.
+15. The left-to-right marks change no quantity, name or alignment.
 
 ## Other rules
 - The allowance is 3% by default, and is rounded up in each cell, since that's the factory's own
@@ -55,6 +64,8 @@ two kinds of order. Its ticket names none of those rules, so they win.
 - A surplus or a shortage in a cell is the old cutting quantity against the new one. A size's missed
   total is counted from the nearer of its two right totals.
 - Colors and sizes are shown in the order that they're listed in.
+- Direction marks that are typed in a name (U+200E, U+200F and U+061C) aren't printed, and don't
+  make it right-to-left. A control character or a direction override is printed as U+FFFD.
 - An order doesn't state its own total, so a file that's cut short can be read as a smaller order,
   or as one with fewer sizes.
 - A color or a size may have an amount of 0, but an order needs a color, and a size that's above 0.

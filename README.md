@@ -56,6 +56,12 @@ Then come the new and old cutting quantities, and what the old table got wrong:
     Color  Navy       500  499                  1
     Color  White      248  249        1
 
+A name in Arabic, Hebrew or another right-to-left script is printed with an invisible left-to-right
+mark (U+200E) directly before and after it, so that a viewer keeps each cell in its own column. That
+goes for any name that's printed with a character in U+0590–08FF, U+FB1D–FDFF, U+FE70–FEFC,
+U+10800–10FFF or U+1E800–1EFFF, which include the Arabic digits. The marks can't help in a viewer
+that's set to lay out every line from the right.
+
 A small color often gets no piece in the smallest or the largest size. `--every-size` fills such
 gaps, and other cells make way, in that color or another. For Navy 120 and Red 16 at 2:25:40:30:3,
 Red becomes 1, 4, 6, 4 and 1 instead of 0, 4, 6, 5 and 1. A size whose ratio is 0 still gets
@@ -163,5 +169,7 @@ the program exits with 4.
   are accepted, and that the only row or column printed as Total is the table's own.
 - Lining up the report's cells, joining its sections, adding the packing list to them, and the
   numbers in its titles. The whole report is compared with a plain model's on generated orders.
+- The marks around right-to-left names, and that they move nothing. The built program's reports are
+  drawn by a model of Unicode's rules, which leaves out the rule for pairs of brackets.
 - The messages and exit codes, and that the warning about gaps is printed. For 4, the built program
   is run with a Python module that raises, exits, can't load or gives an unusable answer.

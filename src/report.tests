@@ -44,6 +44,28 @@ test "no stray character gets a second row or column printed as Total" {
   }
 }
 
+const right_to_left_ranges: List<(Int, Int)> = [
+  (0x590, 0x8ff),
+  (0xfb1d, 0xfdff),
+  (0xfe70, 0xfefc),
+  (0x10800, 0x10fff),
+  (0x1e800, 0x1efff),
+]
+
+test "a table is the library's, but for the marks around a name in README.md's ranges" {
+  set_time_limit(120s)
+  for code in 0..=0x10ffff {
+    char = Char.of(u32(code)) else continue
+    rows: Rows = [["{char}a", "b{char}", ""], ["", "wider", "1"]]
+    var expected = unicode.format_table(rows, [:left, :right, :right])
+    if right_to_left_ranges.any(((low, high)) => low <= code <= high) {
+      for name in rows[0][..2] { expected = expected.replace(name, "\u{200e}{name}\u{200e}") }
+    }
+
+    expect aligned(rows, 1) == expected
+  }
+}
+
 // A part of a name, as it's typed and as it's printed. None of them joins up with the next.
 data NamePart { typed: Text, printed: Text, is_right_to_left: Bool = false }
 
