@@ -794,3 +794,53 @@ test "mixed names and Arabic digits are marked, and typed marks are left out" wi
     expect run_command("", input: order) == CommandResult { stdout: expected }
   })
 }
+
+fn line_break_refusal(line: Int) -> CommandResult {
+  refusal(1, "line {line}: the name has a line break, so check its quotes")
+}
+
+test "two stray quotes are refused with 1, by the line on which the row begins" with scenarios {
+  with_tool(() => {
+    lost_colors = "{header}color,\"Navy,500\ncolor,White,248\ncolor,Red\",132\n{sizes}"
+    expect run_command("", input: lost_colors) == line_break_refusal(2)
+
+    lost_size =
+      "kind,name,amount\r\ncolor,Navy,120\r\n\r\nsize,\"30,1\r\nsize,32\",2\r\nsize,34,1\r\n"
+    expect run_command("", input: lost_size) == line_break_refusal(4)
+  })
+}
+
+test "a name's line break is reported before a bad amount, but after a total" with scenarios {
+  with_tool(() => {
+    expect run_command("", input: "{header}color,Red,132\ncolor,\"Sky\rblue\",many\nsize,M,1\n")
+      == line_break_refusal(3)
+    expect run_command("", input: "{header}color,Red,132\ncolor,\"Grand\ntotal\",132\nsize,M,1\n")
+      == total_refusal(3)
+  })
+}
+
+test "a quoted name may have a comma, a doubled quote or a line break after it" with scenarios {
+  expected = """
+    New table
+    Color       30"  32"  Total
+    Navy, dark   30   90    120
+    Red          10   30     40
+    Total        40  120    160
+
+    New cutting quantities, with 3% allowance
+    Color       30"  32"  Total
+    Navy, dark   31   93    124
+    Red          11   31     42
+    Total        42  124    166
+
+    The old table already balances, so it's kept.
+
+    """
+
+  order = header
+    + "color,\"Navy, dark\",120\ncolor,\"Red\n\",40\n"
+    + "size,\"30\"\"\",1\nsize,\"32\"\"\",3\n"
+  with_tool(() => {
+    expect run_command("", input: order) == CommandResult { stdout: expected }
+  })
+}
