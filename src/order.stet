@@ -15,6 +15,8 @@ pub type Order {
   claim @sizes.size == @ratios.size and @ratio_total == @ratios.sum() and @ratio_total > 0
   claim every name in @colors { not names_a_total(name) }
   claim every name in @sizes { not names_a_total(name) }
+  claim every name in @colors { is_one_line(name) }
+  claim every name in @sizes { is_one_line(name) }
 
 pub table Problem | message: Str {
   wrong_header    | "the first line has to be kind,name,amount"
@@ -49,6 +51,10 @@ const total_keys: List<Text> =
 
 spec fn names_a_total(name: Str) -> Bool { total_keys.has(key_of(name)) }
 
+spec fn is_one_line(name: Str) -> Bool {
+  every byte in name.bytes { byte != '\n' and byte != '\r' }
+}
+
 // The lines of one kind that have been read so far.
 type Tally {
   names: List<Text> = [],
@@ -57,7 +63,7 @@ type Tally {
   total: Pieces = 0,
 }
   claim @names.size == @amounts.size and @total == @amounts.sum()
-  claim every name in @names { not names_a_total(name) }
+  claim every name in @names { not names_a_total(name) and is_one_line(name) }
 
 fn Tally.add(edit self, name: Str, digits: Str) {
   key = key_of(name)

@@ -291,3 +291,18 @@ test "a damaged order is read or refused, with no panic" (position: u8, new_byte
   order = Order.parse(bytes.utf8_lossy()) catch _ { return }
   expect order.ratio_total > 0
 }
+
+test "wherever two stray quotes are, an order is refused or read as it was meant" {
+  // Between the rows there may be a blank one, or one that was begun and never finished.
+  between = each("", "\n", ",,\n", "color,\n", "size, \n\n")
+  rows = "color,Navy,500\n{between} Color ,Red,132\n{between}size,30,1\nsize,32,2\n"
+  text = (header + rows).replace("\n", each("\n", "\r\n"))
+  for second in 0..=text.size {
+    for first in 0..=second {
+      damaged = "{text[..first]}\"{text[first..second]}\"{text[second..]}"
+      order = Order.parse(damaged) catch _ { continue }
+      expect order.colors == ["Navy", "Red"] and order.quantities == [500, 132]
+      expect order.sizes == ["30", "32"] and order.ratios == [1, 2]
+    }
+  }
+}
