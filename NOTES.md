@@ -41,6 +41,7 @@ Rule 14 has one exception.
     from left to right, whether it takes the line as left-to-right or goes by its first strong
     character.
 15. The left-to-right marks change no quantity, name or alignment.
+16. No row of an order is ever read as part of another row's name.
 
 ## Other rules
 - The allowance is 3% by default, and is rounded up in each cell, since that's the factory's own
@@ -76,6 +77,11 @@ Rule 14 has one exception.
 - A total is refused by its line, wherever it is and whatever its amount, unless an earlier line has
   a mistake. A row with the wrong kind or number of cells, such as `Total,,880` or
   `color,Total,1,760`, is refused for that instead.
+- Line breaks around a name are dropped, like spaces. But the name is refused for its line break if
+  it's on a later line and begins like a row, as with `color,"` above `size,32",2` (rule 16).
+- The earliest row with a mistake is reported, by the line on which it begins. Within a row, a wrong
+  number of cells comes first, then a wrong kind, a blank name, a total's name, a line break in the
+  name, a bad amount and a repeated name.
 - Blank rows, spaces around a cell, and capitals in the header or the kind are ignored. A blank row
   may have any number of cells, and may come above the header. Outside a cell's quotes, only plain
   spaces and tabs are allowed.

@@ -30,6 +30,9 @@ Leave out a spreadsheet's totals. An order is refused if a color or a size is na
 Subtotal, Sub total, Sub-total or Grand total, whatever its capitals, invisible characters or extra
 spaces. A total under any other name, such as Sum, is read as a color or a size.
 
+A name has to be one line. Quote one that has a comma, and double any quote in it, as in `"32"""`.
+An order is refused if a name has a line break inside it, since that's how two stray quotes look.
+
 An order doesn't state its own total, so a file that's cut short can be read as a smaller order, or
 as one with fewer sizes. Check the new table's total and sizes against the buyer's.
 
@@ -116,6 +119,7 @@ finishes or prints one.
 **Proved,** for every order, with or without `--every-size`, and whatever Python returns:
 - No color or size has a name that matches one on the program's list of totals. The list itself, and
   which names match, are only tested.
+- No color or size has a line feed or a carriage return in its name.
 - In the new table, every color adds up to its ordered quantity, and every size total and every cell
   is its exact share rounded up or down. So the table's total is the order's, and a size whose ratio
   is 0 gets nothing.
@@ -167,6 +171,7 @@ the program exits with 4.
 - The Python module's rounding and allowance, and src/factory.py, which passes the calls to it.
 - Reading the order and the options. That includes which names count as totals, that other names
   are accepted, and that the only row or column printed as Total is the table's own.
+- That stray quotes lose no row. Two are tried in every pair of places in some small orders.
 - Lining up the report's cells, joining its sections, adding the packing list to them, and the
   numbers in its titles. The whole report is compared with a plain model's on generated orders.
 - The marks around right-to-left names, and that they move nothing. The built program's reports are

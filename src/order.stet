@@ -23,6 +23,7 @@ pub table Problem | message: Str {
   unknown_kind    | "the kind has to be color or size"
   blank_name      | "the name is blank"
   total_name      | "a total isn't a color or a size, so remove this row"
+  line_break      | "the name has a line break, so check its quotes"
   repeated_name   | "this name is already in the order"
   bad_amount      | "the amount has to be a whole number, 0 or more, in plain digits"
   too_large       | "the amounts add up to more than can be counted"
@@ -55,6 +56,16 @@ spec fn is_one_line(name: Str) -> Bool {
   every byte in name.bytes { byte != '\n' and byte != '\r' }
 }
 
+// Whether a quoted cell runs on into another row. Line breaks around a name are harmless, unless
+// the name is really the start of the row below, as with color," above size,32",2.
+fn spans_rows(cell: Str) -> Bool {
+  name = unicode.trim(cell)
+  if name.has('\n') or name.has('\r') { return true }
+  (_, some(below)) = cell.cut('\n') else return false
+  (kind_name, some(_)) = below.cut(',') else return false
+  Kind.from_name(unicode.trim(kind_name).lower_ascii()) is not none
+}
+
 // The lines of one kind that have been read so far.
 type Tally {
   names: List<Text> = [],
@@ -65,10 +76,12 @@ type Tally {
   claim @names.size == @amounts.size and @total == @amounts.sum()
   claim every name in @names { not names_a_total(name) and is_one_line(name) }
 
-fn Tally.add(edit self, name: Str, digits: Str) {
+fn Tally.add(edit self, untrimmed_name: Str, digits: Str) {
+  name = unicode.trim(untrimmed_name)
   key = key_of(name)
   if key.is_empty() { fail Problem.blank_name }
   if total_keys.has(key) { fail Problem.total_name }
+  if spans_rows(untrimmed_name) { fail Problem.line_break }
   if digits.is_empty() or not digits.bytes.all(byte => byte.is_digit()) { fail Problem.bad_amount }
   amount = digits.to_int() else fail Problem.too_large
   total = @total.checked_add(amount) else fail Problem.too_large
@@ -102,11 +115,11 @@ pub fn Order.parse(text: Str) -> Order {
   var colors = Tally {}, sizes = Tally {}
   while next_row(edit reader) is some(cells) {
     line = reader.line
-    [kind_name, name, digits] = cells else fail csv.ParseError { line, kind: :wrong_cell_count }
+    [kind_name, _, digits] = cells else fail csv.ParseError { line, kind: :wrong_cell_count }
     kind = Kind.from_name(kind_name.lower_ascii())
       else fail InvalidOrder { line, problem: :unknown_kind }
     edit tally = if kind is :color { colors } else { sizes }
-    tally.add(name, digits) catch problem { fail InvalidOrder { line, problem } }
+    tally.add(reader.row[1], digits) catch problem { fail InvalidOrder { line, problem } }
   }
 
   if colors.names.is_empty() { fail InvalidOrder { line: none, problem: :no_colors } }

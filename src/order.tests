@@ -29,6 +29,16 @@ test "a quoted cell may have spaces around it" {
   expect Order.parse("{header}color, \"Red, dark\" , 7\nsize, M, 1\n").colors == ["Red, dark"]
 }
 
+test "a name on its own row's line may look like a row" {
+  expect Order.parse("{header}color,\"size,32\n\",7\nsize,M,1\n").colors == ["size,32"]
+}
+
+test "line breaks around a name are dropped, and other separators inside it are kept" {
+  name = each("Red", "Red, dark", "Size", "Sky\u{2028}blue", "Sky\u{85}blue")
+  around = each("\n", "\r", " \r\n\n ")
+  expect Order.parse("{header}color,\"{around}{name}{around}\",7\nsize,M,1\n").colors == [name]
+}
+
 data Line { is_color: Bool, amount: u32, is_padded: Bool, follows_blank_row: Bool }
 
 test "every line is read as it was written, however the kinds are mixed" (lines: List<Line>) {
@@ -129,6 +139,12 @@ test "a bad line is refused by its number" {
     ("color,,", Problem.blank_name),
     ("color, ,1", Problem.blank_name),
     ("color,\u{a0},1", Problem.blank_name),
+    ("shade,\"Sky\nblue\",1", Problem.unknown_kind),
+    ("color,\"\u{200b}\n\u{200b}\",1", Problem.blank_name),
+    ("color,\"Sky\r\nblue\",1\nshade,Red,1", Problem.line_break),
+    ("size,\"X\rL\",9223372036854775808", Problem.line_break),
+    ("color,\"Navy\n\u{200b}\",1", Problem.line_break),
+    ("color,\"\nsize,32\",2", Problem.line_break),
     ("color,NAVY ,1", Problem.repeated_name),
     ("size,m,1", Problem.repeated_name),
     ("color,Red,", Problem.bad_amount),
@@ -198,18 +214,26 @@ fn typed(edit rng: random.Rng, name: [List<Int>]) -> Text {
   text
 }
 
-test "names are refused just when a reader would find one blank, or both the same" (seed: u64) {
+test "names are refused just when one looks blank or spans lines, or both look the same" (
+  seed: u64,
+) {
   var rng = random.new(seed)
   for _ in 0..20 {
     kind = pick(edit rng, ["color", "size"])
     first = random_name(edit rng)
     second = if rng.below(2) == 0 { first } else { random_name(edit rng) }
-    above = "{header}color,Navy,1\nsize,M,1\n{kind},\"{typed(edit rng, first)}\",1\n"
-    text = "{above}{kind},\"{typed(edit rng, second)}\",1\n"
+    first_typed = typed(edit rng, first)
+    second_typed = typed(edit rng, second)
+    above = "{header}color,Navy,1\nsize,M,1\n{kind},\"{first_typed}\",1\n"
+    text = "{above}{kind},\"{second_typed}\",1\n"
     if first.is_empty() {
       expect_refused(text, 4, :blank_name)
+    } else if unicode.trim(first_typed).has('\n') {
+      expect_refused(text, 4, :line_break)
     } else if second.is_empty() {
       expect_refused(text, above.count("\n") + 1, :blank_name)
+    } else if unicode.trim(second_typed).has('\n') {
+      expect_refused(text, above.count("\n") + 1, :line_break)
     } else if second == first {
       expect_refused(text, above.count("\n") + 1, :repeated_name)
     } else {
@@ -264,7 +288,12 @@ test "a name that's only like a total is read as it was typed" (seed: u64) {
     plain = parts.join(pick(edit rng, ["", " ", "-"])) + pick(edit rng, ["", "", ":"])
     if totals.has(plain) { continue }
 
-    name = copy unicode.trim(retyped(edit rng, plain))
+    written = copy unicode.trim(retyped(edit rng, plain))
+    if written.has('\n') {
+      expect_refused("{header}color,\"{written}\",5\n", 2, :line_break)
+    }
+
+    name = written.replace("\n", " ")
     order = Order.parse("{header}color,\"{name}\",5\nsize,\"{name}\",2\n")
     expect order.colors == [name] and order.quantities == [5]
     expect order.sizes == [name] and order.ratios == [2]
@@ -280,7 +309,7 @@ test "an order needs a header, a color and a ratio" {
 }
 
 test "a row with too few or too many cells is refused" {
-  row = each("color,Navy", "color,Navy,1,000")
+  row = each("color,Navy", "color,Navy,1,000", "color,\"Navy,5\ncolor\",Red,1")
   expect Order.parse("{header}{row}\n") fails csv.ParseError { line: 2, kind: :wrong_cell_count }
 }
 
@@ -293,10 +322,11 @@ test "a damaged order is read or refused, with no panic" (position: u8, new_byte
 }
 
 test "wherever two stray quotes are, an order is refused or read as it was meant" {
-  // Between the rows there may be a blank one, or one that was begun and never finished.
-  between = each("", "\n", ",,\n", "color,\n", "size, \n\n")
-  rows = "color,Navy,500\n{between} Color ,Red,132\n{between}size,30,1\nsize,32,2\n"
-  text = (header + rows).replace("\n", each("\n", "\r\n"))
+  var rows: List<Text> = ["color,Navy,500", " Color ,Red,132", "size,30,1", "size,32,2"]
+
+  // The order also has a blank row, or one that was begun and never finished.
+  rows.insert(each(0..=4), each("", ",,", "color,", "size, \n"))
+  text = "{header}{rows.join("\n")}\n".replace("\n", each("\n", "\r\n"))
   for second in 0..=text.size {
     for first in 0..=second {
       damaged = "{text[..first]}\"{text[first..second]}\"{text[second..]}"

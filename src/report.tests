@@ -20,7 +20,7 @@ test "totals past the largest Int are shown exactly" {
 }
 
 test "a name can't break the table or control the terminal" {
-  order = Order.parse("kind,name,amount\ncolor,\"a\nb\u{1b}c\",1\ncolor,紺,2\nsize,M,1\n")
+  order = Order.parse("kind,name,amount\ncolor,\"a\u{b}b\u{1b}c\",1\ncolor,紺,2\nsize,M,1\n")
   expect aligned(grid_rows(order, [[1], [2]]), 1) == """
     Color  M  Total
     a\u{fffd}b\u{fffd}c  1      1
