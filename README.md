@@ -111,6 +111,10 @@ with 50 sizes, but 15 seconds and 9 GB with 300.
 It exits with 0 after a report, 1 for a mistake in the order, 2 for a wrong option or a file that
 can't be read, 3 if output was lost, and 4 if the Python module fails or gives an unusable answer.
 
+It also exits with 2, and not 4, if Python can't start. That happens when the program is renamed, or
+copied without its folder, out/breakdown.foreign, and the message then says what's missing. The
+folder has to stay beside the program, with the program's name and `.foreign` after it.
+
 ## How sure it is
 The proofs start from the order and the options as they were read, and end at the report's cells.
 They assume that memory doesn't run out. They say that a report is right, but not that the program
@@ -177,4 +181,5 @@ the program exits with 4.
 - The marks around right-to-left names, and that they move nothing. The built program's reports are
   drawn by a model of Unicode's rules, which leaves out the rule for pairs of brackets.
 - The messages and exit codes, and that the warning about gaps is printed. For 4, the built program
-  is run with a Python module that raises, exits, can't load or gives an unusable answer.
+  is run with a Python module that raises, exits, can't load or gives an unusable answer. For 2,
+  it's also run without its folder and under another name.

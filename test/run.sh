@@ -28,5 +28,19 @@ expect_text err 'kind,name,amount'
 expect_exit 2 "$PROGRAM" missing
 expect_text err 'no such file or folder'
 
+# Python can't start if the program is copied without its folder, or renamed.
+name=$(basename "$PROGRAM")
+cp "$PROGRAM" .
+expect_exit 2 "./$name" order.csv
+expect_text err "$name.foreign"
+expect_text err 'is missing'
+
+cp -RP "$PROGRAM.foreign" .
+expect_exit 0 "./$name" order.csv
+mv "$name" renamed
+expect_exit 2 ./renamed order.csv
+expect_text err 'renamed.foreign'
+expect_text err 'is missing'
+
 expect_exit 0 "$PROGRAM" --help
 expect_text out usage
