@@ -1,16 +1,6 @@
 # Notes
 
 ## Open questions
-`--every-size` asks for a piece of each color in every size, which clashes with the rules below on
-two kinds of order. Its ticket names none of those rules, so they win.
-- **Should it change an old table that already balances?** For now rule 4 keeps that table, gaps and
-  all. Navy 120 and Red 17 at 2:25:40:30:3 is such an order: Red stays 0, 4, 7, 5 and 1, though 1,
-  4, 6, 5 and 1 would balance too.
-- **What if no balanced table is free of gaps?** Red 3 can't cover five sizes (rule 1). Red 10 at
-  1:1:98 needs 9 in its last size, which leaves one piece for two sizes (rule 3). Three colors of 16
-  at 2:25:40:30:3 can have only one XS among them (rule 2). For now the order still gets a balanced
-  table (rule 5), with as few gaps as there can be.
-
 Rule 14 has one exception.
 - **Should the range U+FE70–FEFC end at U+FEFE?** U+FEFD and U+FEFE aren't characters yet, but
   viewers take them as Arabic. For now the ranges are the owner's, so a name whose only
@@ -54,8 +44,10 @@ Rule 14 has one exception.
   to their exact shares, in thousandths of a piece. Any tie that's left goes the same way each run.
 - With `--every-size`, the fewest gaps come first, and then those two choices. No color's or size's
   gap counts for more than another's. If no gap can be filled, the table is the usual one.
+- Rules 1 to 5 come before `--every-size`. So an old table that balances is kept, gaps and all. If
+  no balanced table is free of gaps, the fewest stay, in whichever colors.
 - If `--every-size` leaves gaps, a line on standard error after the report says how many and why.
-  The exit code is still 0.
+  It names no color or size, and isn't in the report. The exit code is still 0.
 - If the search for the fewest changes gives no balanced table, as on an order of over a billion
   cells, another balanced table is printed, with no warning. It may change more cells than needed,
   or leave more gaps.
