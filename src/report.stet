@@ -289,6 +289,7 @@ fn is_plain(cell: Str) -> Bool {
 }
 
 fn printed_width(cell: Str) -> Int {
+  if cell.bytes.all(byte => byte.is_digit()) { return cell.size }  // Most cells are numbers.
   if is_plain(cell) { unicode.display_width(cell) } else { unicode.display_width(printed(cell)) }
 }
 
