@@ -133,7 +133,10 @@ def check(quantities, ratios, *options):
 
 
 def check_packing(quantities, ratios, capacity, *options):
-    """Unpacks the printed cartons, and checks them against NOTES.md's rules 9 to 11."""
+    """Unpacks the printed cartons, and checks that together they hold exactly the new table.
+
+    None may be empty, too full or mixed against the options, and a ratio carton is in the ratio.
+    """
     new, *_, (_, _, *lines, total) = run(quantities, ratios, "--carton", str(capacity), *options)
     unpacked = [[0] * len(ratios) for _ in quantities]
     cartons = load = 0
