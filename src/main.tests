@@ -614,7 +614,25 @@ fn expect_gaps_left(order: Str, warning: Str) {
 }
 
 test "a balanced old table is kept with its gap, and a warning says so" with scenarios {
+  expected = """
+    New table
+    Color  XS   S   M   L  XL  Total
+    Navy    2  30  48  36   4    120
+    Red     0   4   7   5   1     17
+    Total   2  34  55  41   5    137
+
+    New cutting quantities, with 3% allowance
+    Color  XS   S   M   L  XL  Total
+    Navy    3  31  50  38   5    127
+    Red     0   5   8   6   2     21
+    Total   3  36  58  44   7    148
+
+    The old table already balances, so it's kept.
+
+    """
+
   with_tool(() => {
+    expect run_command("", input: navy_and_red(17)) == CommandResult { stdout: expected }
     expect_gaps_left(
       navy_and_red(17),
       "1 cell empty, since the old table already balances and is kept",
@@ -842,5 +860,185 @@ test "a quoted name may have a comma, a doubled quote or a line break after it" 
     + "size,\"30\"\"\",1\nsize,\"32\"\"\",3\n"
   with_tool(() => {
     expect run_command("", input: order) == CommandResult { stdout: expected }
+  })
+}
+
+test "sizes are mended even if every color adds up, and the allowance can be 0" with scenarios {
+  expected = """
+    New table
+    Color  S/M  L/XL  Total
+    Black    7    13     20
+    Olive    8    14     22
+    Sand     8    15     23
+    Rust    10    16     26
+    Total   33    58     91
+
+    New cutting quantities, with 0% allowance
+    Color  S/M  L/XL  Total
+    Black    7    13     20
+    Olive    8    14     22
+    Sand     8    15     23
+    Rust    10    16     26
+    Total   33    58     91
+
+    Old cutting quantities, with 0% allowance
+    Color  S/M  L/XL  Total
+    Black    7    13     20
+    Olive    8    14     22
+    Sand     8    15     23
+    Rust     9    17     26
+    Total   32    59     91
+
+    Surpluses and shortages in the old cut
+    Color  Size  Old  New  Surplus  Shortage
+    Rust   S/M     9   10                  1
+    Rust   L/XL   17   16        1
+    Total                        1         1
+
+    Totals that the old table missed, before the allowance
+    Kind  Name   Ordered  Old  Surplus  Shortage
+    Size  S/M   33 or 34   32                  1
+    Size  L/XL  57 or 58   59        1
+
+    """
+
+  order = header
+    + "color,Black,20\ncolor,Olive,22\ncolor,Sand,23\ncolor,Rust,26\n"
+    + "size,S/M,4\nsize,L/XL,7\n"
+  with_tool(() => {
+    expect run_command("-a 0", input: order) == CommandResult { stdout: expected }
+  })
+}
+
+test "an untidy export is read, and its wide and accented names are lined up" with scenarios {
+  expected = """
+    New table
+    Color     Größe 38  Größe 40  Total
+    紺色            33        67    100
+    Sky\u{fffd}blue         2         5      7
+    Cre\u{300}me           17        33     50
+    Total           52       105    157
+
+    New cutting quantities, with 7.25% allowance
+    Color     Größe 38  Größe 40  Total
+    紺色            36        72    108
+    Sky\u{fffd}blue         3         6      9
+    Cre\u{300}me           19        36     55
+    Total           58       114    172
+
+    The old table already balances, so it's kept.
+
+    """
+
+  order = "\u{feff},,\r\nKind,Name,Amount\r\nSIZE, Größe 38 ,1\r\nColor,紺色,100\r\n,,\r\n"
+    + "color, \"Sky\tblue\" ,007\r\nsize,Größe 40,2\r\nCOLOR,Cre\u{300}me,50\r\n"
+  with_tool(() => {
+    write_file("order.csv", order)
+    expect run_command("--allowance 7.25 order.csv") == CommandResult { stdout: expected }
+  })
+}
+
+test "--every-size fills the gaps that it can, and warns of the rest" with scenarios {
+  expected = """
+    New table
+    Color  XS   S   M   L  XL  Total
+    Navy    2  30  48  36   4    120
+    Red     1   4   6   4   1     16
+    Gold    0   0   1   1   0      2
+    Total   3  34  55  41   5    138
+
+    New cutting quantities, with 3% allowance
+    Color  XS   S   M   L  XL  Total
+    Navy    3  31  50  38   5    127
+    Red     2   5   7   5   2     21
+    Gold    0   0   2   2   0      4
+    Total   5  36  59  45   7    152
+
+    Old cutting quantities, with 3% allowance
+    Color  XS   S   M   L  XL  Total
+    Navy    3  31  50  38   5    127
+    Red     0   5   7   6   0     18
+    Gold    0   2   2   2   0      6
+    Total   3  38  59  46   5    151
+
+    Surpluses and shortages in the old cut
+    Color  Size  Old  New  Surplus  Shortage
+    Red    XS      0    2                  2
+    Red    L       6    5        1
+    Red    XL      0    2                  2
+    Gold   S       2    0        2
+    Total                        3         4
+
+    Totals that the old table missed, before the allowance
+    Kind   Name  Ordered  Old  Surplus  Shortage
+    Color  Red        16   15                  1
+    Color  Gold        2    3        1
+
+    Packing list, up to 100 in a carton
+    Cartons  Kind   Color  XS   S   M   L  XL  Each  Count  Pieces
+    1        Ratio  Navy    2  25  40  30   3   100      1     100
+    2        Mixed  Navy    0   5   8   6   1    20      1      20
+    2        Mixed  Red     1   4   6   4   1    16             16
+    2        Mixed  Gold    0   0   1   1   0     2              2
+    Total                                                2     138
+
+    """
+
+  order = "{header}color,Navy,120\ncolor,Red,16\ncolor,Gold,2\n{bell_sizes}"
+  with_tool(() => {
+    expect run_command("--every-size -c 100", input: order) == CommandResult {
+      stdout: expected,
+      stderr: "breakdown: --every-size left 3 cells empty, since the table has to balance\n",
+    }
+  })
+}
+
+test "an order with no pieces has no gaps and no cartons" with scenarios {
+  expected = """
+    New table
+    Color  S  M  Total
+    Navy   0  0      0
+    Red    0  0      0
+    Total  0  0      0
+
+    New cutting quantities, with 3% allowance
+    Color  S  M  Total
+    Navy   0  0      0
+    Red    0  0      0
+    Total  0  0      0
+
+    The old table already balances, so it's kept.
+
+    Packing list, up to 12 in a carton
+    Cartons  Kind  Color  S  M  Each  Count  Pieces
+    Total                                 0       0
+
+    """
+
+  order = "{header}color,Navy,0\ncolor,Red,0\nsize,S,1\nsize,M,2\n"
+  with_tool(() => {
+    expect run_command("--every-size -c 12", input: order) == CommandResult { stdout: expected }
+  })
+}
+
+test "a name that's really the start of the row below is refused with 1" with scenarios {
+  with_tool(() => {
+    expect run_command("", input: "{header}color,Navy,120\nsize,30,1\ncolor,\"\nsize,32\",2\n")
+      == line_break_refusal(4)
+  })
+}
+
+test "a name that's repeated in other capitals and spaces is refused with 1" with scenarios {
+  order = "{header}color,Koyu Kırmızı,120\nsize,M,1\ncolor,KOYU\u{a0} KIRMIZI\u{200b},40\n"
+  with_tool(() => {
+    expect run_command("", input: order) == refusal(1, "line 4: this name is already in the order")
+  })
+}
+
+test "too many pieces to cut are reported before a carton that's too small" with scenarios {
+  order = "{header}color,Navy,{Int.max_value()}\nsize,S,1\nsize,M,99\n"
+  with_tool(() => {
+    expect run_command("-c 2", input: order)
+      == refusal(1, "with the allowance, there are more pieces than can be counted")
   })
 }
