@@ -11,21 +11,24 @@ pub spec fn shows(cell: Str, number: Int) -> Bool { cell.bytes == signed_decimal
 
 // Lines up the rows, with the first `label_count` columns on the left and the rest on the right.
 // unicode.format_table can't be used, since it drops the marks around a right-to-left name.
-pub fn aligned(rows: [List<Text>], label_count: Int) -> Text {
+pub fn aligned(take rows: Rows, label_count: Int) -> Text {
   var widths = List.filled(rows[0].size, 0)
-  for row in rows {
-    for at, cell in row { widths[at] = max(widths[at], printed_width(cell)) }
+  for edit row in rows {
+    for at, edit cell in row {
+      if not is_plain(cell) { cell = printed(cell) }
+      widths[at] = max(widths[at], width_of(cell))
+    }
   }
 
   var lines = ""
   for row in rows {
     var spaces = 0  // They wait for a cell that isn't empty, so that no line ends in padding.
     for at, cell in row {
-      padding = widths[at] - printed_width(cell)
+      padding = widths[at] - width_of(cell)
       if at >= label_count { spaces += padding }
       if not cell.is_empty() {
         for _ in 0..spaces { lines.push(' ') }
-        if is_plain(cell) { lines.add(cell) } else { lines.add(printed(cell)) }
+        lines.add(cell)
         spaces = 0
       }
 
@@ -38,21 +41,24 @@ pub fn aligned(rows: [List<Text>], label_count: Int) -> Text {
   lines
 }
 
-// Whether the cell is printed as it is. Nearly all are, and it saves time not to copy them.
-fn is_plain(cell: Str) -> Bool {
-  cell.chars.all(char => not char.is_unsafe_to_print() and not is_right_to_left(char))
+fn width_of(cell: Str) -> Int {
+  if cell.bytes.all(byte => byte.is_digit()) { return cell.size }  // Most cells are numbers.
+  unicode.display_width(cell)
 }
 
-fn printed_width(cell: Str) -> Int {
-  if cell.bytes.all(byte => byte.is_digit()) { return cell.size }  // Most cells are numbers.
-  if is_plain(cell) { unicode.display_width(cell) } else { unicode.display_width(printed(cell)) }
+// Whether `printed` would leave the cell as it is, so this has a test for each change that it
+// makes. Nearly all cells are plain, and it saves time not to copy them.
+fn is_plain(cell: Str) -> Bool {
+  not cell.chars.any(char => {
+    is_direction_mark(char) or char.is_unsafe_to_print() or is_right_to_left(char)
+  })
 }
 
 // Returns a cell as it's printed, so that it can't control the terminal or move another cell.
 fn printed(cell: Str) -> Text {
   var shown = ""
   for char in cell.chars {
-    if char is '\u{61c}' | '\u{200e}' | '\u{200f}' { continue }  // These are direction marks.
+    if is_direction_mark(char) { continue }
     shown.push_char(if char.is_unsafe_to_print() { '\u{fffd}' } else { char })
   }
 
@@ -60,6 +66,8 @@ fn printed(cell: Str) -> Text {
   // them. A left-to-right mark, which takes no width, stops that at each end of the cell.
   if shown.chars.any(is_right_to_left) { "\u{200e}{shown}\u{200e}" } else { shown }
 }
+
+fn is_direction_mark(char: Char) -> Bool { char is '\u{61c}' | '\u{200e}' | '\u{200f}' }
 
 fn is_right_to_left(char: Char) -> Bool {
   Int(char) is 0x590..=0x8ff | 0xfb1d..=0xfdff | 0xfe70..=0xfefc | 0x10800..=0x10fff

@@ -37,6 +37,14 @@ test "a table is the library's, but for the marks around a name in README.md's r
   }
 }
 
+test "a cell is plain just when it's printed as it is" {
+  for code in 0..=0x10ffff {
+    char = Char.of(u32(code)) else continue
+    cell = "{char}"
+    expect is_plain(cell) == (printed(cell) == cell)
+  }
+}
+
 // A part of a name, as it's typed and as it's printed. None of them joins up with the next.
 data NamePart { typed: Text, printed: Text, is_right_to_left: Bool = false }
 
