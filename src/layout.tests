@@ -33,7 +33,7 @@ test "a table is the library's, but for the marks around a name in README.md's r
       for name in rows[0][..2] { expected = expected.replace(name, "\u{200e}{name}\u{200e}") }
     }
 
-    expect aligned(rows, 1) == expected
+    expect aligned(rows, label_count: 1) == expected
   }
 }
 

@@ -4,13 +4,16 @@ import ./layout { Rows, Section, aligned, shows }
 import ./order { Order }
 import ./packing { Batch, PackingList, load }
 
+// The headings of the columns that say which cartons a row is about. The others hold amounts.
+const labels: List<Text> = ["Cartons", "Kind", "Color"]
+
 pub fn packing_section(order: Order, list: PackingList) -> Section {
   claim result.title.starts_with("Packing list")
-    and result.body == aligned(packing_rows(order, list.batches), 3)
+    and result.body == aligned(packing_rows(order, list.batches), label_count: 3)
 
   Section {
     title: "Packing list, up to {list.packing.capacity} in a carton",
-    body: aligned(packing_rows(order, list.batches), 3),
+    body: aligned(packing_rows(order, list.batches), labels.size),
   }
 }
 
@@ -20,7 +23,7 @@ fn packing_rows(order: Order, batches: [Batch]) -> Rows {
   claim shows_batches(result, order, batches)
   claim shows_packed_totals(result[result.size - 1], order, batches)
 
-  var rows: Rows = [["Cartons", "Kind", "Color"] + order.sizes + ["Each", "Count", "Pieces"]]
+  var rows: Rows = [labels + order.sizes + ["Each", "Count", "Pieces"]]
   var cartons = 0, pieces = 0
   for done, batch in batches {
     invariant rows.size == line_count(batches[..done]) + 1

@@ -8,6 +8,11 @@ import ./packing { PackingList }
 import ./packing_report { packing_section }
 import ./rules { Share, balances, color_total, fits, is_rounded_share, share, size_total }
 
+// The headings of the columns that hold names. The other columns hold numbers.
+const grid_labels: List<Text> = ["Color"]
+const difference_labels: List<Text> = ["Color", "Size"]
+const miss_labels: List<Text> = ["Kind", "Name"]
+
 pub fn text(comparison: Comparison, packing_list: PackingList? = none) -> Text {
   var found = sections(comparison)
   if packing_list is some(list) { found.push(packing_section(comparison.order, list)) }
@@ -17,30 +22,27 @@ pub fn text(comparison: Comparison, packing_list: PackingList? = none) -> Text {
 fn sections(comparison: Comparison) -> List<Section> {
   claim result.size == if balances(comparison.order, comparison.old_cells) { 3 } else { 5 }
   claim result[0].title == "New table"
-    and result[0].body == aligned(grid_rows(comparison.order, comparison.new_cells), 1)
+    and result[0].body == aligned(grid_rows(comparison.order, comparison.new_cells), label_count: 1)
   claim result[1].title.starts_with("New cutting")
-    and result[1].body == aligned(grid_rows(comparison.order, comparison.new_cut), 1)
+    and result[1].body == aligned(grid_rows(comparison.order, comparison.new_cut), label_count: 1)
 
   // The report only says that the old table is kept if it balances.
   claim if balances(comparison.order, comparison.old_cells) {
     result[2].title == "The old table already balances, so it's kept." and result[2].body == ""
   } else {
     result[2].title.starts_with("Old cutting")
-      and result[2].body == aligned(grid_rows(comparison.order, comparison.old_cut), 1)
+      and result[2].body == aligned(grid_rows(comparison.order, comparison.old_cut), label_count: 1)
       and result[3].title.starts_with("Surpluses and shortages")
-      and result[3].body == aligned(difference_rows(comparison), 2)
+      and result[3].body == aligned(difference_rows(comparison), label_count: 2)
       and result[4].title.starts_with("Totals that the old table missed")
-      and result[4].body == aligned(miss_rows(comparison), 2)
+      and result[4].body == aligned(miss_rows(comparison), label_count: 2)
   }
 
   order = comparison.order
   allowance = "{comparison.allowance.text().without_trailing_zeros()}% allowance"
   var found: List<Section> = [
-    Section { title: "New table", body: aligned(grid_rows(order, comparison.new_cells), 1) },
-    Section {
-      title: "New cutting quantities, with {allowance}",
-      body: aligned(grid_rows(order, comparison.new_cut), 1),
-    },
+    grid_section("New table", order, comparison.new_cells),
+    grid_section("New cutting quantities, with {allowance}", order, comparison.new_cut),
   ]
 
   if comparison.new_cells == comparison.old_cells {
@@ -48,22 +50,16 @@ fn sections(comparison: Comparison) -> List<Section> {
     return found
   }
 
-  found.push(Section {
-    title: "Old cutting quantities, with {allowance}",
-    body: aligned(grid_rows(order, comparison.old_cut), 1),
-  })
-
-  found.push(Section {
-    title: "Surpluses and shortages in the old cut",
-    body: aligned(difference_rows(comparison), 2),
-  })
-
-  found.push(Section {
-    title: "Totals that the old table missed, before the allowance",
-    body: aligned(miss_rows(comparison), 2),
-  })
-
+  found.push(grid_section("Old cutting quantities, with {allowance}", order, comparison.old_cut))
+  found.push(difference_section(comparison))
+  found.push(miss_section(comparison))
   found
+}
+
+fn grid_section(title: Str, order: Order, cells: Table) -> Section {
+  require fits(order, cells)
+
+  Section { title, body: aligned(grid_rows(order, cells), grid_labels.size) }
 }
 
 // Shows a table with each color's total on the right, and each size's below.
@@ -79,7 +75,7 @@ fn grid_rows(order: Order, cells: Table) -> Rows {
     range_list(0, order.sizes.size).map(size => cells.sum(row => row[size])),
   )
 
-  var rows: Rows = [["Color"] + order.sizes + ["Total"]]
+  var rows: Rows = [grid_labels + order.sizes + ["Total"]]
   for color, name in order.colors {
     rows.push(totaled_row(name, cells[color].map(cell => i128(cell))))
   }
@@ -97,6 +93,13 @@ fn totaled_row(label: Str, cells: [i128]) -> List<Text> {
   row
 }
 
+fn difference_section(comparison: Comparison) -> Section {
+  Section {
+    title: "Surpluses and shortages in the old cut",
+    body: aligned(difference_rows(comparison), difference_labels.size),
+  }
+}
+
 fn difference_rows(comparison: Comparison) -> Rows {
   claim result.size == comparison.differences.size + 2
   claim result[0] == ["Color", "Size", "Old", "New", "Surplus", "Shortage"]
@@ -106,7 +109,7 @@ fn difference_rows(comparison: Comparison) -> Rows {
 
   claim shows_sums(result[result.size - 1], comparison.differences)
 
-  var rows: Rows = [["Color", "Size", "Old", "New", "Surplus", "Shortage"]]
+  var rows: Rows = [difference_labels + ["Old", "New", "Surplus", "Shortage"]]
   var surplus: i128 = 0, shortage: i128 = 0
   for cell in comparison.differences {
     labels: List<Text> = [
@@ -124,13 +127,20 @@ fn difference_rows(comparison: Comparison) -> Rows {
   rows
 }
 
+fn miss_section(comparison: Comparison) -> Section {
+  Section {
+    title: "Totals that the old table missed, before the allowance",
+    body: aligned(miss_rows(comparison), miss_labels.size),
+  }
+}
+
 // Lists the colors and sizes whose old totals broke the order.
 fn miss_rows(comparison: Comparison) -> Rows {
   spec colors = color_misses(comparison.order, comparison.old_cells)
   spec sizes = size_misses(comparison.order, comparison.old_cells)
   claim result == [["Kind", "Name", "Ordered", "Old", "Surplus", "Shortage"]] + colors + sizes
 
-  header: Rows = [["Kind", "Name", "Ordered", "Old", "Surplus", "Shortage"]]
+  header: Rows = [miss_labels + ["Ordered", "Old", "Surplus", "Shortage"]]
   header
     + color_misses(comparison.order, comparison.old_cells)
     + size_misses(comparison.order, comparison.old_cells)

@@ -5,7 +5,7 @@ import ./helpers { model_section, order_of }
 
 // Each old row is 2 and 1, so the sizes get 12 and 6 where their shares are 10.8 and 7.2.
 test "a size's miss is counted from its nearer right total" {
-  expect aligned(miss_rows(Comparison.of(order_of([3, 3, 3, 3, 3, 3], [3, 2]), 3)), 2) == """
+  expect miss_section(Comparison.of(order_of([3, 3, 3, 3, 3, 3], [3, 2]), 3)).body == """
     Kind  Name   Ordered  Old  Surplus  Shortage
     Size  s0    10 or 11   12        1
     Size  s1      7 or 8    6                  1
@@ -28,7 +28,7 @@ test "no stray character gets a second row or column printed as Total" {
       continue
     }
 
-    printed = aligned(grid_rows(order, [[1]]), 1)
+    printed = grid_section("New table", order, [[1]]).body
     expect unicode.words(printed).count(word => word == "Total") == 2
   }
 }
@@ -37,7 +37,7 @@ test "no stray character gets a second row or column printed as Total" {
 test "a surplus of any size is in the Surplus column, and the Total line adds them up" {
   Factory.breakdown.answer_next([[4, 0, 1], [0, 5, 2]])
   comparison = Comparison.of(order_of([3, 6], [1, 1, 1]), 100)
-  expect aligned(difference_rows(comparison), 2) == """
+  expect difference_section(comparison).body == """
     Color  Size  Old  New  Surplus  Shortage
     c0     s0      8    2        6
     c0     s1      0    2                  2
@@ -50,18 +50,17 @@ test "a surplus of any size is in the Surplus column, and the Total line adds th
 
 // Each cell's share is a half, and then a quarter, so the old rows are all 1s and then all 0s.
 test "a total is shown as missed by its real amount" {
-  expect aligned(miss_rows(Comparison.of(order_of([2, 2, 2, 2, 2, 2, 1], [1, 1, 1, 1]), 3)), 2)
-      .lines()[6..]
-    == [
-      "Color  c5          2    4        2",
-      "Color  c6          1    0                  1",
-      "Size   s0     3 or 4    6        2",
-      "Size   s1     3 or 4    6        2",
-      "Size   s2     3 or 4    6        2",
-      "Size   s3     3 or 4    6        2",
-    ]
+  halves = Comparison.of(order_of([2, 2, 2, 2, 2, 2, 1], [1, 1, 1, 1]), 3)
+  expect miss_section(halves).body.lines()[6..] == [
+    "Color  c5          2    4        2",
+    "Color  c6          1    0                  1",
+    "Size   s0     3 or 4    6        2",
+    "Size   s1     3 or 4    6        2",
+    "Size   s2     3 or 4    6        2",
+    "Size   s3     3 or 4    6        2",
+  ]
 
-  expect aligned(miss_rows(Comparison.of(order_of([2], [1, 1, 1, 1, 1]), 3)), 2).lines()[1..]
+  expect miss_section(Comparison.of(order_of([2], [1, 1, 1, 1, 1]), 3)).body.lines()[1..]
     == ["Color  c0          2    0                  2"]
 }
 
