@@ -15,6 +15,7 @@
 import graph
 import ./factory { Table }
 import ./fallback
+import ./network { Network, TooLarge }
 import ./order { Order }
 import ./rules {
   balances, color_total, count_gaps, fits, gaps, is_balanced, is_rounded_share, share, size_total,
@@ -117,14 +118,11 @@ spec fn is_in_range(flip: Flip, order: Order, network: Network) -> Bool {
   flip.color < order.colors.size and flip.size < order.sizes.size and flip.edge < network.edges.size
 }
 
-// The library's networks have up to 2^30 nodes and edges, and 32-bit capacities and costs.
-data TooLarge {}
-
 fn shift_pieces(order: Order, old_cells: Table, every_size: Bool = false) -> Table {
   proved require fits(order, old_cells)
 
   var cells = if every_size { without_gaps(order, old_cells) } else { old_cells }
-  var network = Network {}
+  var network = Network()
   color_nodes = order.quantities.map(_ => network.add_node())
   size_nodes = order.ratios.map(_ => network.add_node())
   pool = network.add_node()
@@ -210,60 +208,4 @@ fn gap_cost(order: Order, quantity: Int, size: Size, old_pieces: Int) -> i128 {
   } else {
     fixed + flip_cost(order, quantity, size, 0)
   }
-}
-
-const source = 0
-const sink = 1
-const max_nodes = 1 << 30
-const max_capacity = Int(u32.max_value())
-const max_cost = u32.max_value()
-
-type Network {
-  node_count: Size = 2,  // The source and the sink are always there.
-  edges: List<(Int, Int)> = [],
-  capacities: List<u32> = [],
-  costs: List<u32> = [],
-}
-  claim @node_count >= 2 and @capacities.size == @edges.size and @costs.size == @edges.size
-
-fn Network.add_node(edit self) -> Size {
-  if @node_count >= max_nodes { fail TooLarge {} }
-  @node_count += 1
-  @node_count - 1
-}
-
-// Returns the edge's number.
-fn Network.add_edge(edit self, from: Size, to: Size, capacity: u32 = 1, cost: u32 = 0) -> Size {
-  @edges.push((from, to))
-  @capacities.push(capacity)
-  @costs.push(cost)
-  @edges.size - 1
-}
-
-// Adds an edge for one piece, as several in a row if one can't hold the cost. Returns the last.
-fn Network.add_costly_edge(edit self, from: Size, to: Size, cost: i128) -> Size {
-  proved require cost >= 0
-
-  var start = from, left = cost
-  while left > max_cost {
-    end = @add_node()
-    _ = @add_edge(start, end, cost: max_cost)
-    start = end
-    left -= max_cost
-  }
-
-  @add_edge(start, to, cost: u32(left))
-}
-
-// Gives a node pieces that it has to pass on, or if `count` is negative, a need for that many.
-fn Network.add_spare(edit self, node: Size, count: i128) {
-  if count < -max_capacity or count > max_capacity { fail TooLarge {} }
-  if count > 0 { _ = @add_edge(source, node, capacity: u32(count)) }
-  if count < 0 { _ = @add_edge(node, sink, capacity: u32(-count)) }
-}
-
-// Returns how many pieces each edge carries, when the spare ones meet the needs at the least cost.
-fn Network.cheapest_flows(self) -> List<u32> {
-  network = graph.Network.from_edges(@node_count, @edges) else fail TooLarge {}
-  network.min_cost_flow(source, sink, @capacities, @costs, Int.max_value()).edge_flows
 }
