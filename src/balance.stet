@@ -13,12 +13,13 @@
 // piece back out and so leave one, but that costs more than any other changes that would do
 // instead.
 import graph
-import ./factory { Table }
+import ./factory { Pieces, Table }
 import ./fallback
 import ./network { Network, TooLarge }
 import ./order { Order }
 import ./rules {
-  balances, color_total, count_gaps, fits, gaps, is_balanced, is_rounded_share, share, size_total,
+  Share, balances, color_total, count_gaps, fits, gaps, is_balanced, is_rounded_share, share,
+  size_total,
 }
 
 // Distances from an exact share are compared in thousandths of a piece.
@@ -72,99 +73,146 @@ fn balanced_by_flow(order: Order, old_cells: Table, every_size: Bool) -> Table? 
   proved require fits(order, old_cells)
   claim if result is some(cells) { balances(order, cells) }
 
-  cells = shift_pieces(order, within_shares(order, old_cells), every_size) catch TooLarge(_) {
-    return none
-  }
-
+  cells = shift_pieces(order, old_cells, every_size) catch TooLarge(_) { return none }
   if is_balanced(order, cells) { cells } else { none }
 }
 
-// Moves any cell that isn't its share rounded up or down to the nearer of those.
-fn within_shares(order: Order, take cells: Table) -> Table {
-  proved require fits(order, cells)
-  claim never panics
-  claim fits(order, result)
+// A cell starts with `start` pieces, and the flow may flip it to `other` for `cost`. The two are
+// the same if the cell's share is a whole number.
+data Choice { start: Pieces, other: Pieces, cost: i128 } where cost >= 0
 
-  for color, quantity in order.quantities {
-    for size in 0..order.ratios.size {
-      allowed = share(order, quantity, size)
-      cells[color][size] = cells[color][size].clamp(allowed.low, allowed.high)
-    }
-  }
+// A row for each color, and in it a choice for each size.
+type Choices = List<List<Choice>>
 
-  cells
+spec fn has_every_cell(choices: Choices, order: Order) -> Bool {
+  choices.size == order.colors.size and every row in choices { row.size == order.sizes.size }
 }
 
-// Rounds up each cell whose share is under one piece.
-fn without_gaps(order: Order, take cells: Table) -> Table {
-  proved require fits(order, cells)
-  claim never panics
-  claim fits(order, result)
-
-  for color, quantity in order.quantities {
-    for size in 0..order.ratios.size {
-      allowed = share(order, quantity, size)
-      if allowed.low == 0 { cells[color][size] = allowed.high }
-    }
-  }
-
-  cells
-}
+data Nodes { colors: List<Size>, sizes: List<Size>, pool: Size }
 
 // A cell that could be rounded the other way, and the edge whose flow says that it should be.
-data Flip { color: Size, size: Size, pieces: factory.Pieces, edge: Size }
+data Flip { color: Size, size: Size, pieces: Pieces, edge: Size }
 
-spec fn is_in_range(flip: Flip, order: Order, network: Network) -> Bool {
-  flip.color < order.colors.size and flip.size < order.sizes.size and flip.edge < network.edges.size
+spec fn is_in_range(flip: Flip, order: Order, edge_count: Int) -> Bool {
+  flip.color < order.colors.size and flip.size < order.sizes.size and flip.edge < edge_count
 }
 
+// The order in which edges are added decides which of two equally good tables the flow gives.
 fn shift_pieces(order: Order, old_cells: Table, every_size: Bool = false) -> Table {
   proved require fits(order, old_cells)
 
-  var cells = if every_size { without_gaps(order, old_cells) } else { old_cells }
+  choices = choices_for(order, old_cells, every_size)
+  start = choices.map(row => row.map(choice => choice.start))
   var network = Network()
-  color_nodes = order.quantities.map(_ => network.add_node())
-  size_nodes = order.ratios.map(_ => network.add_node())
-  pool = network.add_node()
+  nodes = add_nodes(edit network, order)
+  flips = add_cell_edges(edit network, nodes, order, start, choices)
+  add_size_edges(edit network, nodes, order, start)
+  flipped(start, flips, network.cheapest_flows())
+}
+
+fn choices_for(order: Order, old_cells: Table, every_size: Bool) -> Choices {
+  proved require fits(order, old_cells)
+  claim never panics
+  claim if succeeds { has_every_cell(result, order) }
+
+  List.filled_by(order.colors.size, color => List.filled_by(order.sizes.size, size => {
+    choice_for(order, order.quantities[color], size, old_cells[color][size], every_size)
+  }))
+}
+
+// A cell starts at whichever rounding of its share is nearer to the old table's. But with
+// `every_size`, one that could be a gap starts with a piece.
+fn choice_for(
+  order: Order,
+  quantity: Pieces,
+  size: Size,
+  old_pieces: Pieces,
+  every_size: Bool,
+) -> Choice {
+  proved require size < order.ratios.size, not order.quantities.is_empty()
+  claim never panics
+  claim if succeeds {
+    is_rounded_share(order, quantity, size, result.start)
+      and is_rounded_share(order, quantity, size, result.other)
+  }
+
+  Share { low, high } = share(order, quantity, size)
+  if low == high { return Choice { start: low, other: low, cost: 0 } }
+  if every_size and low == 0 {
+    return Choice { start: 1, other: 0, cost: gap_cost(order, quantity, size, old_pieces) }
+  }
+
+  (start, other) = if old_pieces <= low { (low, high) } else { (high, low) }
+  Choice { start, other, cost: flip_cost(order, quantity, size, other) }
+}
+
+fn add_nodes(edit network: Network, order: Order) -> Nodes {
+  claim if succeeds {
+    result.colors.size == order.colors.size and result.sizes.size == order.sizes.size
+  }
+
+  Nodes {
+    colors: order.colors.map(_ => network.add_node()),
+    sizes: order.sizes.map(_ => network.add_node()),
+    pool: network.add_node(),
+  }
+}
+
+// Gives each color the pieces that it has yet to place, and an edge for each cell that can flip. It
+// takes the choices so that their memory is free again before the flow is found.
+fn add_cell_edges(
+  edit network: Network,
+  nodes: Nodes,
+  order: Order,
+  start: Table,
+  take choices: Choices,
+) -> List<Flip> {
+  proved require nodes.colors.size == order.colors.size, nodes.sizes.size == order.sizes.size
+  proved require fits(order, start), has_every_cell(choices, order)
+  claim if succeeds {
+    every flip in result { is_in_range(flip, order, network.edges.size) }
+  }
 
   var flips = List<Flip>()
-  for color, quantity in order.quantities {
-    invariant every flip in flips { is_in_range(flip, order, network) }
+  for color, node in nodes.colors {
+    invariant every flip in flips { is_in_range(flip, order, network.edges.size) }
 
-    network.add_spare(color_nodes[color], quantity - color_total(cells, color))
-    for size in 0..order.ratios.size {
-      allowed = share(order, quantity, size)
-      if allowed.low == allowed.high { continue }
-      (pieces, from, to) = if cells[color][size] == allowed.low {
-        (allowed.high, color_nodes[color], size_nodes[size])
+    network.add_spare(node, order.quantities[color] - color_total(start, color))
+    for size, choice in choices[color] {
+      if choice.other == choice.start { continue }
+      edge = if choice.other > choice.start {
+        network.add_costly_edge(node, nodes.sizes[size], choice.cost)
       } else {
-        (allowed.low, size_nodes[size], color_nodes[color])
+        network.add_costly_edge(nodes.sizes[size], node, choice.cost)
       }
 
-      edge = if every_size and pieces == 0 {
-        network.add_costly_edge(from, to, gap_cost(order, quantity, size, old_cells[color][size]))
-      } else {
-        network.add_edge(from, to, cost: flip_cost(order, quantity, size, pieces))
-      }
-
-      flips.push(Flip { color, size, pieces, edge })
+      flips.push(Flip { color, size, pieces: choice.other, edge })
     }
   }
 
-  // Each size aims for its share rounded down. The pieces that this leaves over have to reach the
-  // pool, and a size whose share has a fraction can hold one of them.
+  flips
+}
+
+// Each size aims for its share rounded down. The pieces that this leaves over have to reach the
+// pool, and a size whose share has a fraction can hold one of them.
+fn add_size_edges(edit network: Network, nodes: Nodes, order: Order, start: Table) {
+  proved require nodes.sizes.size == order.sizes.size, fits(order, start)
+
   var left_over = order.total_pieces
-  for size, node in size_nodes {
+  for size, node in nodes.sizes {
     invariant left_over * order.ratio_total >= order.total_pieces * order.ratios[size..].sum()
 
     allowed = share(order, order.total_pieces, size)
-    network.add_spare(node, size_total(cells, size) - allowed.low)
-    if allowed.low < allowed.high { _ = network.add_edge(node, pool) }
+    network.add_spare(node, size_total(start, size) - allowed.low)
+    if allowed.low < allowed.high { _ = network.add_edge(node, nodes.pool) }
     left_over -= allowed.low
   }
 
-  network.add_spare(pool, -left_over)
-  flows = network.cheapest_flows()
+  network.add_spare(nodes.pool, -left_over)
+}
+
+// Flips each cell whose edge carries a piece.
+fn flipped(take cells: Table, flips: [Flip], flows: [u32]) -> Table {
   for flip in flips {
     if flows[flip.edge] == 1 { cells[flip.color][flip.size] = flip.pieces }
   }
@@ -172,22 +220,25 @@ fn shift_pieces(order: Order, old_cells: Table, every_size: Bool = false) -> Tab
   cells
 }
 
+// Two flows differ by cycles that flip at most two cells of any color or size. Returns the most
+// cells that such a cycle can flip.
+fn longest_cycle(order: Order) -> Int { 2 * min(order.quantities.size, order.ratios.size) }
+
 // The cost of changing a cell to `pieces`. The fixed part makes the flow change the fewest cells,
-// and the rest breaks ties by how far the changed cells end up from their exact shares. Two flows
-// differ by cycles that flip at most two cells of any color or size, so the distances never add up
-// to the cost of one more change.
+// and the rest breaks ties by how far the changed cells end up from their exact shares. The
+// distances in a cycle never add up to the cost of one more change.
 fn flip_cost(order: Order, quantity: Int, size: Size, pieces: Int) -> u32 {
   proved require size < order.ratios.size and is_rounded_share(order, quantity, size, pieces)
   claim never panics
 
   // A distance is under one piece, and the fixed part is worth that for each cell of a cycle.
-  spec longest_cycle = 2 * min(order.quantities.size, order.ratios.size)
+  spec cycle_cells = 2 * min(order.quantities.size, order.ratios.size)
   claim if succeeds {
-    longest_cycle * steps_per_piece <= result < (longest_cycle + 1) * steps_per_piece
+    cycle_cells * steps_per_piece <= result < (cycle_cells + 1) * steps_per_piece
   }
 
   scaled_distance = (i128(pieces) * order.ratio_total - i128(quantity) * order.ratios[size]).abs()
-  fixed = 2 * min(order.quantities.size, order.ratios.size) * steps_per_piece
+  fixed = longest_cycle(order) * steps_per_piece
   u32.of(fixed + scaled_distance * steps_per_piece / order.ratio_total) else fail TooLarge {}
 }
 
@@ -201,8 +252,8 @@ fn gap_cost(order: Order, quantity: Int, size: Size, old_pieces: Int) -> i128 {
   claim never panics
   claim if succeeds { result > 0 }
 
-  longest_cycle = 2 * i128(min(order.quantities.size, order.ratios.size))
-  fixed = longest_cycle * (longest_cycle + 1) * steps_per_piece
+  cycle_cells = i128(longest_cycle(order))
+  fixed = cycle_cells * (cycle_cells + 1) * steps_per_piece
   if old_pieces == 0 {
     fixed - flip_cost(order, quantity, size, 1)
   } else {

@@ -5,7 +5,7 @@ import ./helpers { order_of }
 // The fallback would cover up a flow that doesn't balance, so these tests don't accept its table.
 fn rebalance_by_flow(order: Order, old_cells: Table) -> Table {
   cells = rebalance(order, old_cells)
-  expect cells == shift_pieces(order, within_shares(order, old_cells))
+  expect cells == shift_pieces(order, old_cells)
   cells
 }
 
