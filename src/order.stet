@@ -35,6 +35,8 @@ pub data InvalidOrder { line: Int?, problem: Problem }
 
 type Kind = color | size
 
+fn Kind.parse(cell: Str) -> Kind? { Kind.from_name(unicode.trim(cell).lower_ascii()) }
+
 // Returns the same key for names that a reader would take for one, and "" for one that looks blank.
 fn key_of(name: Str) -> Text {
   var visible = ""
@@ -56,17 +58,34 @@ spec fn is_one_line(name: Str) -> Bool {
   every byte in name.bytes { byte != '\n' and byte != '\r' }
 }
 
-// Whether a quoted cell runs on into another row. Line breaks around a name are harmless, unless
-// the name is really the start of the row below, as with color," above size,32",2.
-fn spans_rows(cell: Str) -> Bool {
-  name = unicode.trim(cell)
-  if name.has('\n') or name.has('\r') { return true }
+fn has_line_break(name: Str) -> Bool { name.has('\n') or name.has('\r') }
+
+// Whether a quoted cell has taken in the start of the row below, as with color," above size,32",2.
+// Trimming would hide that, since the line break is then around the name and not inside it.
+fn runs_into_next_row(cell: Str) -> Bool {
   (_, some(below)) = cell.cut('\n') else return false
-  (kind_name, some(_)) = below.cut(',') else return false
-  Kind.from_name(unicode.trim(kind_name).lower_ascii()) is not none
+  (first_cell, some(_)) = below.cut(',') else return false
+  Kind.parse(first_cell) is not none
 }
 
-// The lines of one kind that have been read so far.
+data Name { text: Str, key: Text }
+
+fn Name.parse(cell: Str) -> Name {
+  text = unicode.trim(cell)
+  key = key_of(text)
+  if key.is_empty() { fail Problem.blank_name }
+  if total_keys.has(key) { fail Problem.total_name }
+  if has_line_break(text) or runs_into_next_row(cell) { fail Problem.line_break }
+  Name { text, key }
+}
+
+fn parse_amount(cell: Str) -> Pieces {
+  digits = unicode.trim(cell)
+  if digits.is_empty() or not digits.bytes.all(byte => byte.is_digit()) { fail Problem.bad_amount }
+  digits.to_int() else fail Problem.too_large
+}
+
+// The rows of one kind that have been read so far.
 type Tally {
   names: List<Text> = [],
   name_keys: Set<Text> = Set(),
@@ -76,28 +95,23 @@ type Tally {
   claim @names.size == @amounts.size and @total == @amounts.sum()
   claim every name in @names { not names_a_total(name) and is_one_line(name) }
 
-fn Tally.add(edit self, untrimmed_name: Str, digits: Str) {
-  name = unicode.trim(untrimmed_name)
-  key = key_of(name)
-  if key.is_empty() { fail Problem.blank_name }
-  if total_keys.has(key) { fail Problem.total_name }
-  if spans_rows(untrimmed_name) { fail Problem.line_break }
-  if digits.is_empty() or not digits.bytes.all(byte => byte.is_digit()) { fail Problem.bad_amount }
-  amount = digits.to_int() else fail Problem.too_large
+fn Tally.add(edit self, name_cell: Str, amount_cell: Str) {
+  name = Name.parse(name_cell)
+  amount = parse_amount(amount_cell)
   total = @total.checked_add(amount) else fail Problem.too_large
-  if not @name_keys.add(key) { fail Problem.repeated_name }
+  if not @name_keys.add(name.key) { fail Problem.repeated_name }
 
-  @names.push(name)
+  @names.push(name.text)
   @amounts.push(amount)
   @total = total
 }
 
-// Returns the trimmed cells of the next row that isn't blank. A blank row can have any number of
-// cells, since a spreadsheet saves one as ",," and a person may type one as a space.
+// Returns the next row that isn't blank. A blank row can have any number of cells, since a
+// spreadsheet saves one as ",," and a person may type one as a space. The cells aren't trimmed
+// until they're parsed, since runs_into_next_row needs the line breaks around a name.
 fn next_row(edit reader: csv.Reader) -> List<Text>? {
   while reader.next() {
-    cells = reader.row.map(cell => copy unicode.trim(cell))
-    if cells.any(cell => not cell.is_empty()) { return cells }
+    if reader.row.any(cell => not unicode.trim(cell).is_empty()) { return reader.row }
   }
 
   none
@@ -108,18 +122,18 @@ pub fn Order.parse(text: Str) -> Order {
   strict_text = csv.repair(text, ',', csv.Leniency { trim_around_quotes: true })
   var reader = csv.reader(strict_text, ',')
   header = next_row(edit reader) else []
-  if header.map(name => unicode.name_key(name)) != ["kind", "name", "amount"] {
+  if header.map(cell => unicode.name_key(unicode.trim(cell))) != ["kind", "name", "amount"] {
     fail InvalidOrder { line: none, problem: :wrong_header }
   }
 
   var colors = Tally {}, sizes = Tally {}
   while next_row(edit reader) is some(cells) {
     line = reader.line
-    [kind_name, _, digits] = cells else fail csv.ParseError { line, kind: :wrong_cell_count }
-    kind = Kind.from_name(kind_name.lower_ascii())
-      else fail InvalidOrder { line, problem: :unknown_kind }
+    [kind_cell, name_cell, amount_cell] = cells
+      else fail csv.ParseError { line, kind: :wrong_cell_count }
+    kind = Kind.parse(kind_cell) else fail InvalidOrder { line, problem: :unknown_kind }
     edit tally = if kind is :color { colors } else { sizes }
-    tally.add(reader.row[1], digits) catch problem { fail InvalidOrder { line, problem } }
+    tally.add(name_cell, amount_cell) catch problem { fail InvalidOrder { line, problem } }
   }
 
   if colors.names.is_empty() { fail InvalidOrder { line: none, problem: :no_colors } }
