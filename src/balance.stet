@@ -13,10 +13,10 @@
 // piece back out and so leave one, but that costs more than any other changes that would do
 // instead.
 import graph
-import ./factory { Pieces, Table }
 import ./fallback
 import ./network { Network, TooLarge }
 import ./order { Order }
+import ./pieces { Pieces, Table }
 import ./rules {
   Share, balances, color_total, count_gaps, fits, gaps, is_balanced, is_rounded_share, share,
   size_total,

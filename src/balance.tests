@@ -1,5 +1,5 @@
 import random
-import ./factory { Pieces, old_table }
+import ./factory { old_table }
 import ./helpers { order_of }
 
 // The fallback would cover up a flow that doesn't balance, so these tests don't accept its table.

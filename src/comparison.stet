@@ -1,7 +1,8 @@
 // Works out an order the old way and the new way, and compares what would be cut.
 import ./balance
-import ./factory { Percent, Table, has_shape }
+import ./factory { Percent }
 import ./order { Order }
+import ./pieces { Table, has_shape }
 import ./rules { balances, fits }
 
 // A cell where the old table cuts more than the new one, or if `surplus` is negative, fewer.

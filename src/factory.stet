@@ -2,11 +2,7 @@
 // factory.py answers the port.
 import glue
 import tasks
-
-pub type Pieces = Int where it >= 0
-
-// A row for each color, and in it a cell for each size.
-pub type Table = List<List<Pieces>>
+import ./pieces { Pieces, Table, has_shape }
 
 pub type Percent = Decimal(2) where it >= 0
 
@@ -24,10 +20,6 @@ pub table WrongAnswer | message: Str {
   no_table            | "it stopped, or its answer isn't a table of whole pieces"
   wrong_shape         | "its table doesn't have one cell for each color and size"
   cut_short           | "its allowance takes pieces away"
-}
-
-pub fn has_shape(cells: [List<Pieces>], row_count: Int, column_count: Int) -> Bool {
-  cells.size == row_count and cells.all(row => row.size == column_count)
 }
 
 // Whether `cut` has the same cells as `pieces`, with at least as many in each.

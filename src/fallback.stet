@@ -1,8 +1,8 @@
 // A slow way to a balanced table that's proved to work for every order. It pays no attention to the
 // old table, so it's only for when the flow in balance.stet doesn't give one.
 import ./evening { Errors, even_out, is_rerounded, rows_balance, size_error }
-import ./factory { Pieces, Table }
 import ./order { Order }
+import ./pieces { Pieces, Table }
 import ./rules {
   balances, cells_are_rounded, colors_add_up, fits, is_rounded_share, sizes_are_rounded,
 }

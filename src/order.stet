@@ -1,7 +1,7 @@
 // A buyer's order, and how it's read from CSV.
 import csv
 import unicode
-import ./factory { Pieces }
+import ./pieces { Pieces }
 
 pub type Order {
   pub readonly colors: List<Text>,

@@ -2,8 +2,8 @@
 // doesn't grow with the number of pieces.
 part proofs/packing
 
-import ./factory { Pieces, Table }
 import ./order { Order }
+import ./pieces { Pieces, Table }
 import ./rules { fits }
 
 // The most pieces that a carton holds.

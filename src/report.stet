@@ -1,11 +1,11 @@
 // Writes a comparison as plain text, for a merchandiser to read. Each section is first made as rows
 // of cells, which claims describe, and then lined up.
 import ./comparison { Comparison, Difference }
-import ./factory { Table }
 import ./layout { Rows, Section, aligned, shows }
 import ./order { Order }
 import ./packing { PackingList }
 import ./packing_report { packing_section }
+import ./pieces { Table }
 import ./rules { Share, balances, color_total, fits, is_rounded_share, share, size_total }
 
 // The headings of the columns that hold names. The other columns hold numbers.

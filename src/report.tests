@@ -1,7 +1,8 @@
 import random
 import unicode
-import ./factory { Factory, Percent, Pieces }
+import ./factory { Factory, Percent }
 import ./helpers { model_section, order_of }
+import ./pieces { Pieces }
 
 // Each old row is 2 and 1, so the sizes get 12 and 6 where their shares are 10.8 and 7.2.
 test "a size's miss is counted from its nearer right total" {

@@ -1,7 +1,7 @@
 // What it means for a table to balance. The spec functions say it in SPEC.md's terms, and the code
 // below them is proved to agree.
-import ./factory { Pieces, Table, has_shape }
 import ./order { Order }
+import ./pieces { Pieces, Table, has_shape }
 
 // Whether `count` is less than one piece away from a size's exact share of `pieces`. That makes it
 // the share rounded up or down, and the share itself if that's a whole number.
