@@ -74,6 +74,13 @@ pub fn Comparison.of(order: Order, allowance: Percent, every_size: Bool = false)
   Comparison { order, allowance, old_cells, new_cells, old_cut, new_cut, differences }
 }
 
+// Whether the old table already balanced, and so is the new one too.
+pub fn Comparison.keeps_old_table(self) -> Bool {
+  claim result == balances(@order, @old_cells)
+
+  @new_cells == @old_cells
+}
+
 fn find_differences(old_cut: Table, new_cut: Table, size_count: Size) -> List<Difference> {
   require has_shape(old_cut, old_cut.size, size_count), has_shape(new_cut, old_cut.size, size_count)
   claim lists_differences(result, old_cut, new_cut)

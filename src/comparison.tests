@@ -4,13 +4,14 @@ import ./helpers { order_of }
 test "a balanced old table has no differences" {
   comparison = Comparison.of(order_of([120], [1, 2, 2, 1]), 3)
   expect comparison.new_cut == [[21, 42, 42, 21]] and comparison.old_cut == comparison.new_cut
-  expect comparison.differences.is_empty()
+  expect comparison.keeps_old_table() and comparison.differences.is_empty()
 }
 
 // The shares are 0.25, 0.4 and 0.35. One piece and its allowance are two to cut.
 test "a shortage is counted after the allowance" {
   comparison = Comparison.of(order_of([1], [5, 8, 7]), 3)
   expect comparison.old_cells == [[0, 0, 0]] and comparison.new_cells == [[0, 1, 0]]
+  expect not comparison.keeps_old_table()
   expect comparison.differences == [Difference { color: 0, size: 1, surplus: -2 }]
 }
 

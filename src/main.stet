@@ -13,7 +13,6 @@ import ./factory { Percent }
 import ./order { InvalidOrder, Order }
 import ./packing { Capacity, Method, Packing, PackingList }
 import ./report
-import ./rules { count_gaps, gaps }
 
 // Splits a garment order into colors and sizes. ORDER is a CSV file with the header
 // kind,name,amount and rows such as color,Navy,100 and size,M,2. Without it, reads standard input.
@@ -97,21 +96,6 @@ fn pack(comparison: Comparison, wanted: Packing) -> PackingList {
   }
 }
 
-// Says why the new table doesn't give each color every size, or returns none if it does.
-fn gap_warning(comparison: Comparison) -> Text? {
-  claim (result is none) == (gaps(comparison.order, comparison.new_cells) == 0)
-
-  count = count_gaps(comparison.order, comparison.new_cells)
-  if count == 0 { return none }
-  reason = if comparison.new_cells == comparison.old_cells {
-    "the old table already balances and is kept"
-  } else {
-    "the table has to balance"
-  }
-
-  "--every-size left {Int(count).with_noun("cell", "cells")} empty, since {reason}"
-}
-
 fn run(options: Options) {
   // It prints the report for this order and these options, and nothing else.
   claim if succeeds {
@@ -135,7 +119,7 @@ fn run(options: Options) {
     fail Failure { cause: :output_lost, message: "the output is incomplete: {e}" }
   }
 
-  if options.every_size and gap_warning(comparison) is some(warning) {
+  if options.every_size and report.gap_warning(comparison) is some(warning) {
     Log.line("breakdown: {system.unquoted_line(warning)}")
   }
 }

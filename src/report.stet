@@ -6,7 +6,9 @@ import ./order { Order }
 import ./packing { PackingList }
 import ./packing_report { packing_section }
 import ./pieces { Table }
-import ./rules { Share, balances, color_total, fits, is_rounded_share, share, size_total }
+import ./rules {
+  Share, balances, color_total, count_gaps, fits, gaps, is_rounded_share, share, size_total,
+}
 
 // The headings of the columns that hold names. The other columns hold numbers.
 const grid_labels: List<Text> = ["Color"]
@@ -17,6 +19,21 @@ pub fn text(comparison: Comparison, packing_list: PackingList? = none) -> Text {
   var found = sections(comparison)
   if packing_list is some(list) { found.push(packing_section(comparison.order, list)) }
   found.map(section => "{section.title}\n{section.body}").join("\n")
+}
+
+// Says why the new table doesn't give each color every size, or returns none if it does.
+pub fn gap_warning(comparison: Comparison) -> Text? {
+  claim (result is none) == (gaps(comparison.order, comparison.new_cells) == 0)
+
+  count = count_gaps(comparison.order, comparison.new_cells)
+  if count == 0 { return none }
+  reason = if comparison.keeps_old_table() {
+    "the old table already balances and is kept"
+  } else {
+    "the table has to balance"
+  }
+
+  "--every-size left {Int(count).with_noun("cell", "cells")} empty, since {reason}"
 }
 
 fn sections(comparison: Comparison) -> List<Section> {
@@ -45,7 +62,7 @@ fn sections(comparison: Comparison) -> List<Section> {
     grid_section("New cutting quantities, with {allowance}", order, comparison.new_cut),
   ]
 
-  if comparison.new_cells == comparison.old_cells {
+  if comparison.keeps_old_table() {
     found.push(Section { title: "The old table already balances, so it's kept." })
     return found
   }
