@@ -3,10 +3,68 @@ import glue
 import server/scenarios { CommandResult, run_command, start_command, write_file }
 import ./factory { Factory }
 
-const shirts: [u8] = embed "../examples/shirts.csv"
 const header = "kind,name,amount\n"
-const colors = "color,Navy,500\ncolor,White,248\ncolor,Red,132\n"
-const sizes = "size,S,1\nsize,M,3\nsize,L,5\nsize,XL,2\n"
+const shirts: Str = embed "../examples/shirts.csv"
+
+// The shirts' report is these tables and then the misses, and --carton 24 adds the cartons.
+const shirts_tables = """
+  New table
+  Color   S    M    L   XL  Total
+  Navy   46  136  227   91    500
+  White  22   68  113   45    248
+  Red    12   36   60   24    132
+  Total  80  240  400  160    880
+
+  New cutting quantities, with 3% allowance
+  Color   S    M    L   XL  Total
+  Navy   48  141  234   94    517
+  White  23   71  117   47    258
+  Red    13   38   62   25    138
+  Total  84  250  413  166    913
+
+  Old cutting quantities, with 3% allowance
+  Color   S    M    L   XL  Total
+  Navy   47  141  234   94    516
+  White  24   71  117   47    259
+  Red    13   38   62   25    138
+  Total  84  250  413  166    913
+
+  Surpluses and shortages in the old cut
+  Color  Size  Old  New  Surplus  Shortage
+  Navy   S      47   48                  1
+  White  S      24   23        1
+  Total                        1         1
+
+  """
+
+const shirts_misses = """
+  Totals that the old table missed, before the allowance
+  Kind   Name   Ordered  Old  Surplus  Shortage
+  Color  Navy       500  499                  1
+  Color  White      248  249        1
+
+  """
+
+const shirts_cartons = """
+  Packing list, up to 24 in a carton
+  Cartons  Kind   Color  S  M   L  XL  Each  Count  Pieces
+  1-22     Ratio  Navy   2  6  10   4    22     22     484
+  23-33    Ratio  White  2  6  10   4    22     11     242
+  34-39    Ratio  Red    2  6  10   4    22      6     132
+  40       Mixed  Navy   2  4   7   3    16      1      16
+  40       Mixed  White  0  2   3   1     6              6
+  Total                                         40     880
+
+  """
+
+// Returns the shirts order with `rows` put in at this line.
+fn shirts_with_rows(line: Int, rows: Str) -> Text {
+  lines = shirts.lines()
+  "{lines[..line - 1].join("\n")}\n{rows}\n{lines[line - 1..].join("\n")}\n"
+}
+
+// Returns the shirts order with other sizes in place of its own.
+fn shirts_in_sizes(sizes: Str) -> Text { "{shirts.cut_text("size,").0}{sizes}" }
 
 fn with_tool(scene: fn()) {
   scenarios.run(main, autostart: false, files: [("shirts.csv", shirts)], scene)
@@ -18,41 +76,7 @@ fn refusal(exit_code: u8, message: Str) -> CommandResult {
 
 // Navy's old cells add up to 499 and White's to 249. In both, S is the closest to a half.
 test "the new table is printed, with the old one's surpluses and shortages" with scenarios {
-  expected = """
-    New table
-    Color   S    M    L   XL  Total
-    Navy   46  136  227   91    500
-    White  22   68  113   45    248
-    Red    12   36   60   24    132
-    Total  80  240  400  160    880
-
-    New cutting quantities, with 3% allowance
-    Color   S    M    L   XL  Total
-    Navy   48  141  234   94    517
-    White  23   71  117   47    258
-    Red    13   38   62   25    138
-    Total  84  250  413  166    913
-
-    Old cutting quantities, with 3% allowance
-    Color   S    M    L   XL  Total
-    Navy   47  141  234   94    516
-    White  24   71  117   47    259
-    Red    13   38   62   25    138
-    Total  84  250  413  166    913
-
-    Surpluses and shortages in the old cut
-    Color  Size  Old  New  Surplus  Shortage
-    Navy   S      47   48                  1
-    White  S      24   23        1
-    Total                        1         1
-
-    Totals that the old table missed, before the allowance
-    Kind   Name   Ordered  Old  Surplus  Shortage
-    Color  Navy       500  499                  1
-    Color  White      248  249        1
-
-    """
-
+  expected = "{shirts_tables}\n{shirts_misses}"
   with_tool(() => {
     expect run_command("shirts.csv") == CommandResult { stdout: expected }
     expect run_command("--allowance 3", input: shirts) == CommandResult { stdout: expected }
@@ -76,7 +100,7 @@ test "a balanced old table is said to be kept" with scenarios {
     """
 
   with_tool(() => {
-    expect run_command("-a 2.5", input: "kind,name,amount\ncolor,Navy,120\nsize,S,1\nsize,M,2")
+    expect run_command("-a 2.5", input: "{header}color,Navy,120\nsize,S,1\nsize,M,2")
       == CommandResult { stdout: expected }
   })
 }
@@ -106,12 +130,12 @@ test "the allowance is 3% by default, and is rounded up in each cell" with scena
 
 test "a bad order is refused with 1" with scenarios {
   with_tool(() => {
-    expect run_command("", input: concat([shirts, "color,navy,5"]))
+    expect run_command("", input: "{shirts}color,navy,5")
       == refusal(1, "line 9: this name is already in the order")
     expect run_command("") == refusal(1, "the first line has to be kind,name,amount")
-    expect run_command("", input: concat([shirts, "color,Green"]))
+    expect run_command("", input: "{shirts}color,Green")
       == refusal(1, "line 9: a row has a different number of cells than the header")
-    expect run_command("", input: "kind,name,amount\ncolor,Red,{Int.max_value()}\nsize,M,1")
+    expect run_command("", input: "{header}color,Red,{Int.max_value()}\nsize,M,1")
       == refusal(1, "with the allowance, there are more pieces than can be counted")
 
     write_file("latin.csv", concat([shirts, "color,Ros", [0xe9], ",5"]))
@@ -125,18 +149,18 @@ fn total_refusal(line: Int) -> CommandResult {
 
 test "a spreadsheet's total row is refused with 1" with scenarios {
   with_tool(() => {
-    write_file("order.csv", "{header}{colors}color,Total,880\n{sizes}")
+    write_file("order.csv", shirts_with_rows(5, "color,Total,880"))
     expect run_command("order.csv") == total_refusal(5)
-    expect run_command("", input: "{header}{colors}{sizes}size,TOTAL,11\n") == total_refusal(9)
-    expect run_command("", input: "{header},,\ncolor, \" Grand\u{a0} total\" ,0\n{colors}{sizes}")
+    expect run_command("", input: "{shirts}size,TOTAL,11\n") == total_refusal(9)
+    expect run_command("", input: shirts_with_rows(2, ",,\ncolor, \" Grand\u{a0} total\" ,0"))
       == total_refusal(3)
-    expect run_command("", input: "{header}{colors}size,S,40\nsize,M,60\nsize,Sub-Total,100%\n")
+    expect run_command("", input: shirts_in_sizes("size,S,40\nsize,M,60\nsize,Sub-Total,100%\n"))
       == total_refusal(7)
   })
 }
 
 test "a mistake above a total row is the one that's reported" with scenarios {
-  order = "{header}color,Navy,500\ncolor,White,many\ncolor,Subtotal,500\n{sizes}"
+  order = shirts.replace("White,248", "White,many").replace("Red,132", "Subtotal,500")
   with_tool(() => {
     expect run_command("", input: order)
       == refusal(1, "line 3: the amount has to be a whole number, 0 or more, in plain digits")
@@ -144,34 +168,7 @@ test "a mistake above a total row is the one that's reported" with scenarios {
 }
 
 test "Total Eclipse is a real color" with scenarios {
-  expected = """
-    New table
-    Color           S    M    L   XL  Total
-    Total Eclipse  46  136  227   91    500
-    White          22   68  113   45    248
-    Red            12   36   60   24    132
-    Total          80  240  400  160    880
-
-    New cutting quantities, with 3% allowance
-    Color           S    M    L   XL  Total
-    Total Eclipse  48  141  234   94    517
-    White          23   71  117   47    258
-    Red            13   38   62   25    138
-    Total          84  250  413  166    913
-
-    Old cutting quantities, with 3% allowance
-    Color           S    M    L   XL  Total
-    Total Eclipse  47  141  234   94    516
-    White          24   71  117   47    259
-    Red            13   38   62   25    138
-    Total          84  250  413  166    913
-
-    Surpluses and shortages in the old cut
-    Color          Size  Old  New  Surplus  Shortage
-    Total Eclipse  S      47   48                  1
-    White          S      24   23        1
-    Total                                1         1
-
+  misses = """
     Totals that the old table missed, before the allowance
     Kind   Name           Ordered  Old  Surplus  Shortage
     Color  Total Eclipse      500  499                  1
@@ -179,9 +176,15 @@ test "Total Eclipse is a real color" with scenarios {
 
     """
 
-  order = "{header}{colors.replace("Navy", "Total Eclipse")}{sizes}"
+  // The tables are the shirts' own, with a wider first column.
+  var tables = shirts_tables.replace("Navy ", "Total Eclipse")
+  for label in ["Color  ", "White  ", "Red    ", "Total  "] {
+    tables = tables.replace(label, label.pad_end("Total Eclipse  ".size))
+  }
+
   with_tool(() => {
-    expect run_command("", input: order) == CommandResult { stdout: expected }
+    expect run_command("", input: shirts.replace("Navy", "Total Eclipse"))
+      == CommandResult { stdout: "{tables}\n{misses}" }
   })
 }
 
@@ -193,19 +196,9 @@ fn expect_packing_list(packing_options: Str, list: Str, command: Str = "", input
 }
 
 test "a carton's size asks for a packing list, of ratio cartons by default" with scenarios {
-  list = """
-    Packing list, up to 24 in a carton
-    Cartons  Kind   Color  S  M   L  XL  Each  Count  Pieces
-    1-22     Ratio  Navy   2  6  10   4    22     22     484
-    23-33    Ratio  White  2  6  10   4    22     11     242
-    34-39    Ratio  Red    2  6  10   4    22      6     132
-    40       Mixed  Navy   2  4   7   3    16      1      16
-    40       Mixed  White  0  2   3   1     6              6
-    Total                                         40     880
-
-    """
-
-  with_tool(() => expect_packing_list("--carton 24", list, command: "shirts.csv", input: ""))
+  with_tool(() => {
+    expect_packing_list("--carton 24", shirts_cartons, command: "shirts.csv", input: "")
+  })
 }
 
 test "solid cartons hold one color and size, and the allowance isn't packed" with scenarios {
@@ -292,9 +285,22 @@ test "trillions of pieces are packed in a few lines" with scenarios {
   with_tool(() => expect_packing_list("--carton 12 --one-color", list, input: order))
 }
 
-test "a carton can be as large as the largest Int, and Total: is an ordinary name" with scenarios {
+test "a carton can be as large as the largest Int" with scenarios {
   list = """
     Packing list, up to 9223372036854775807 in a carton
+    Cartons  Kind   Color  M  Each  Count  Pieces
+    1        Mixed  Navy   5     5      1       5
+    Total                               1       5
+
+    """
+
+  order = "{header}color,Navy,5\nsize,M,1\n"
+  with_tool(() => expect_packing_list("-c 9223372036854775807", list, input: order))
+}
+
+test "Total: is an ordinary name" with scenarios {
+  list = """
+    Packing list, up to 24 in a carton
     Cartons  Kind   Color   M  Each  Count  Pieces
     1        Mixed  Total:  5     5      1       5
     Total                                1       5
@@ -302,11 +308,11 @@ test "a carton can be as large as the largest Int, and Total: is an ordinary nam
     """
 
   order = "{header}color,Total:,5\nsize,M,1\n"
-  with_tool(() => expect_packing_list("-c 9223372036854775807", list, input: order))
+  with_tool(() => expect_packing_list("-c 24", list, input: order))
 }
 
 test "a carton that's too small for a pack is refused with 2, after a bad order" with scenarios {
-  order = "{header}{colors}size,S,2\nsize,M,6\nsize,L,10\nsize,XL,4\n"
+  order = shirts_in_sizes("size,S,2\nsize,M,6\nsize,L,10\nsize,XL,4\n")
   with_tool(() => {
     expect run_command("--carton 10", input: order)
       == refusal(2, "a ratio pack has 11 pieces, so use a larger carton or --packing solid")
@@ -374,7 +380,7 @@ test "an exception in the factory's module is reported with 4" with scenarios {
 test "an allowance that takes pieces away is reported with 4" with scenarios {
   with_tool(() => {
     Factory.with_allowance.answer_next([[4]])
-    expect run_command("", input: "kind,name,amount\ncolor,Red,5\nsize,M,1")
+    expect run_command("", input: "{header}color,Red,5\nsize,M,1")
       == refusal(4, "the factory's module failed: its allowance takes pieces away")
   })
 }
@@ -664,53 +670,19 @@ fn with_marked_names(report: Str, names: [(Str, Str)]) -> Text {
 }
 
 test "an Arabic color is between left-to-right marks in every table" with scenarios {
-  report = """
-    New table
-    Color   S    M    L   XL  Total
-    Navy   46  136  227   91    500
-    WHIT   22   68  113   45    248
-    Red    12   36   60   24    132
-    Total  80  240  400  160    880
-
-    New cutting quantities, with 3% allowance
-    Color   S    M    L   XL  Total
-    Navy   48  141  234   94    517
-    WHIT   23   71  117   47    258
-    Red    13   38   62   25    138
-    Total  84  250  413  166    913
-
-    Old cutting quantities, with 3% allowance
-    Color   S    M    L   XL  Total
-    Navy   47  141  234   94    516
-    WHIT   24   71  117   47    259
-    Red    13   38   62   25    138
-    Total  84  250  413  166    913
-
-    Surpluses and shortages in the old cut
-    Color  Size  Old  New  Surplus  Shortage
-    Navy   S      47   48                  1
-    WHIT   S      24   23        1
-    Total                        1         1
-
+  // The name is narrower than White, which only moves the columns of the misses.
+  misses = """
     Totals that the old table missed, before the allowance
     Kind   Name  Ordered  Old  Surplus  Shortage
     Color  Navy      500  499                  1
     Color  WHIT      248  249        1
 
-    Packing list, up to 24 in a carton
-    Cartons  Kind   Color  S  M   L  XL  Each  Count  Pieces
-    1-22     Ratio  Navy   2  6  10   4    22     22     484
-    23-33    Ratio  WHIT   2  6  10   4    22     11     242
-    34-39    Ratio  Red    2  6  10   4    22      6     132
-    40       Mixed  Navy   2  4   7   3    16      1      16
-    40       Mixed  WHIT   0  2   3   1     6              6
-    Total                                         40     880
-
     """
 
+  report = "{shirts_tables}\n{misses}\n{shirts_cartons}".replace("White", "WHIT ")
   white = "أبيض"
   with_tool(() => {
-    write_file("order.csv", "{header}{colors.replace("White", white)}{sizes}")
+    write_file("order.csv", shirts.replace("White", white))
     expect run_command("--carton 24 order.csv")
       == CommandResult { stdout: with_marked_names(report, [("WHIT", white)]) }
   })
@@ -819,7 +791,7 @@ fn line_break_refusal(line: Int) -> CommandResult {
 
 test "two stray quotes are refused with 1, by the line on which the row begins" with scenarios {
   with_tool(() => {
-    lost_colors = "{header}color,\"Navy,500\ncolor,White,248\ncolor,Red\",132\n{sizes}"
+    lost_colors = shirts.replace("Navy", "\"Navy").replace("Red", "Red\"")
     expect run_command("", input: lost_colors) == line_break_refusal(2)
 
     lost_size =
