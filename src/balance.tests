@@ -2,16 +2,25 @@ import random
 import ./factory { old_table }
 import ./helpers { order_of }
 
+const bell = [2, 25, 40, 30, 3]
+
+fn old_table_of(quantities: [Int], ratios: [Int]) -> Table {
+  order = order_of(quantities, ratios)
+  old_table(order.quantities, order.ratios)
+}
+
 // The fallback would cover up a flow that doesn't balance, so these tests don't accept its table.
-fn rebalance_by_flow(order: Order, old_cells: Table) -> Table {
-  cells = rebalance(order, old_cells)
+fn mended(quantities: [Int], ratios: [Int], old_cells: Table, every_size: Bool = false) -> Table {
+  order = order_of(quantities, ratios)
+  cells = rebalance(order, old_cells, every_size)
   expect cells == shift_pieces(order, old_cells)
+    or (every_size and cells == shift_pieces(order, old_cells, every_size: true))
   cells
 }
 
-fn rebalanced(quantities: [Int], ratios: [Int]) -> Table {
-  order = order_of(quantities, ratios)
-  rebalance_by_flow(order, old_table(order.quantities, order.ratios))
+// Mends the table that the factory's module gives.
+fn rebalanced(quantities: [Int], ratios: [Int], every_size: Bool = false) -> Table {
+  mended(quantities, ratios, old_table_of(quantities, ratios), every_size)
 }
 
 test "a balanced old table is kept, even where another would be closer to the shares" {
@@ -103,9 +112,8 @@ fn model_cost(quantities: [Int], ratios: [Int], old_cells: Table, cells: Table) 
 }
 
 fn expect_best_table(quantities: [Int], ratios: [Int]) {
-  order = order_of(quantities, ratios)
-  old_cells = old_table(order.quantities, order.ratios)
-  cells = rebalance_by_flow(order, old_cells)
+  old_cells = old_table_of(quantities, ratios)
+  cells = mended(quantities, ratios, old_cells)
   tables = model_tables(quantities, ratios)
   expect tables.has(cells)
   expect model_cost(quantities, ratios, old_cells, cells)
@@ -137,7 +145,7 @@ test "any old table is mended by moving the fewest pieces" (seed: u64) {
   quantities = random_numbers(edit rng, 3, below: 12)
   ratios = random_numbers(edit rng, 3, below: 4) + [1]
   old_cells = quantities.map(_ => ratios.map(_ => Pieces(rng.below(5))))
-  cells = rebalance_by_flow(order_of(quantities, ratios), old_cells)
+  cells = mended(quantities, ratios, old_cells)
   tables = model_tables(quantities, ratios)
   expect tables.has(cells)
   expect model_cost(quantities, ratios, old_cells, cells).0
@@ -200,8 +208,7 @@ test "the search for a better table agrees with the list of all tables" (seed: u
   var rng = random.new(seed)
   quantities = random_numbers(edit rng, 3, below: 30)
   ratios = random_numbers(edit rng, 3, below: 6) + [1]
-  order = order_of(quantities, ratios)
-  old_cells = old_table(order.quantities, order.ratios)
+  old_cells = old_table_of(quantities, ratios)
   tables = model_tables(quantities, ratios)
   costs = tables.map(cells => model_cost(quantities, ratios, old_cells, cells))
   for at, cells in tables {
@@ -216,9 +223,8 @@ test "a larger order gets the best of its balanced tables" (seed: u64) {
   largest = [3, 30, 100_000][rng.below(3)]
   quantities = random_numbers(edit rng, color_count, below: largest)
   ratios = random_numbers(edit rng, size_count, below: largest) + [1]
-  order = order_of(quantities, ratios)
-  old_cells = old_table(order.quantities, order.ratios)
-  cells = rebalance_by_flow(order, old_cells)
+  old_cells = old_table_of(quantities, ratios)
+  cells = mended(quantities, ratios, old_cells)
   expect model_balances(quantities, ratios, cells)
   expect not model_can_improve(quantities, ratios, old_cells, cells)
 }
@@ -229,43 +235,36 @@ test "a larger old table that's rounded at random gets the best table too" (seed
   quantities = random_numbers(edit rng, 12, below: 1000)
   ratios = random_numbers(edit rng, 11, below: 100) + [1]
   old_cells = rounded_at_random(edit rng, quantities, ratios)
-  cells = rebalance_by_flow(order_of(quantities, ratios), old_cells)
+  cells = mended(quantities, ratios, old_cells)
   expect model_balances(quantities, ratios, cells)
   expect not model_can_improve(quantities, ratios, old_cells, cells)
 }
 
 // The rest is about --every-size.
 
-fn with_every_size(quantities: [Int], ratios: [Int]) -> Table {
-  order = order_of(quantities, ratios)
-  rebalance(order, old_table(order.quantities, order.ratios), every_size: true)
-}
-
-const bell = [2, 25, 40, 30, 3]
-
 test "a gap is filled from the same color, or from another" {
-  expect with_every_size([120, 16], bell) == [[2, 30, 48, 36, 4], [1, 4, 6, 4, 1]]
-  expect with_every_size([130, 12, 20], [3, 22, 35, 28, 12])
+  expect rebalanced([120, 16], bell, every_size: true) == [[2, 30, 48, 36, 4], [1, 4, 6, 4, 1]]
+  expect rebalanced([130, 12, 20], [3, 22, 35, 28, 12], every_size: true)
     == [[3, 29, 46, 36, 16], [1, 3, 4, 3, 1], [1, 4, 7, 6, 2]]
 }
 
 test "a balanced old table is kept, though its gap could be filled" {
   expect model_balances([120, 17], bell, [[2, 30, 48, 36, 4], [1, 4, 6, 5, 1]])
-  expect with_every_size([120, 17], bell) == [[2, 30, 48, 36, 4], [0, 4, 7, 5, 1]]
+  expect rebalanced([120, 17], bell, every_size: true) == [[2, 30, 48, 36, 4], [0, 4, 7, 5, 1]]
 }
 
 test "a color that's too small for every size doesn't stop another from getting them" {
-  expect with_every_size([120, 16, 2], bell)[1..] == [[1, 4, 6, 4, 1], [0, 0, 1, 1, 0]]
+  expect rebalanced([120, 16, 2], bell, every_size: true)[1..] == [[1, 4, 6, 4, 1], [0, 0, 1, 1, 0]]
 }
 
 // The shares are 0.22, 0.33 and 10.45.
 test "a gap stays if filling it would take another cell below its share" {
-  expect with_every_size([11], [2, 3, 95]) == [[0, 1, 10]]
+  expect rebalanced([11], [2, 3, 95], every_size: true) == [[0, 1, 10]]
 }
 
 // The first size's share is 0.96, and the last one's is 1.44.
 test "a gap stays if filling it would take a size past its share" {
-  cells = with_every_size([16, 16, 16], bell)
+  cells = rebalanced([16, 16, 16], bell, every_size: true)
   expect model_balances([16, 16, 16], bell, cells)
   expect cells.sum(row => row[0]) == 1 and cells.sum(row => row[4]) == 2
 }
@@ -307,9 +306,8 @@ test "every small order gets the best of its tables with the fewest gaps" {
   for first in 0..7 {
     for second in 0..=first {
       for third in 0..=second {
-        order = order_of([second, first, third], ratios)
-        old_cells = old_table(order.quantities, order.ratios)
-        expect_fullest_table([second, first, third], ratios, old_cells)
+        quantities = [second, first, third]
+        expect_fullest_table(quantities, ratios, old_table_of(quantities, ratios))
       }
     }
   }
@@ -335,10 +333,9 @@ test "a larger order gets the best of its tables with the fewest gaps" (seed: u6
   size_count = rng.below(20)
   quantities = List.filled_by(color_count, _ => rng.below([10, 100, 1000][rng.below(3)]))
   ratios = List.filled_by(size_count, _ => rng.below([4, 60][rng.below(2)])) + [1]
-  order = order_of(quantities, ratios)
-  old_cells = old_table(order.quantities, order.ratios)
+  old_cells = old_table_of(quantities, ratios)
   if model_balances(quantities, ratios, old_cells) { return }
-  cells = rebalance(order, old_cells, every_size: true)
+  cells = mended(quantities, ratios, old_cells, every_size: true)
   expect model_balances(quantities, ratios, cells)
   expect not model_can_improve(quantities, ratios, old_cells, cells, every_size: true)
 }
