@@ -1,6 +1,6 @@
 import random
 import ./factory { old_table }
-import ./helpers { order_of }
+import ./helpers { between, exactly, order_of, pick, random_order }
 
 const bell = [2, 25, 40, 30, 3]
 
@@ -129,21 +129,18 @@ test "every small order gets the best of its balanced tables" {
   }
 }
 
-fn random_numbers(edit rng: random.Rng, count: Int, below: Int) -> List<Int> {
-  List.filled_by(count, _ => rng.below(below))
-}
-
 test "a random order gets the best of its balanced tables" (seed: u64) {
   var rng = random.new(seed)
-  quantities = random_numbers(edit rng, 4, below: 200)
-  expect_best_table(quantities, random_numbers(edit rng, 3, below: 12) + [1 + rng.below(12)])
+  last_ratios = [1 + rng.below(12)]
+  (quantities, ratios) =
+    random_order(edit rng, exactly(4, below: [200]), exactly(3, below: [12]), last_ratios)
+  expect_best_table(quantities, ratios)
 }
 
 // The factory may change its module, so nothing depends on how the old table was rounded.
 test "any old table is mended by moving the fewest pieces" (seed: u64) {
   var rng = random.new(seed)
-  quantities = random_numbers(edit rng, 3, below: 12)
-  ratios = random_numbers(edit rng, 3, below: 4) + [1]
+  (quantities, ratios) = random_order(edit rng, exactly(3, below: [12]), exactly(3, below: [4]))
   old_cells = quantities.map(_ => ratios.map(_ => Pieces(rng.below(5))))
   cells = mended(quantities, ratios, old_cells)
   tables = model_tables(quantities, ratios)
@@ -206,8 +203,7 @@ fn model_cell_cost(quantity: Int, ratios: [Int], size: Int, was: Int, now: Int) 
 
 test "the search for a better table agrees with the list of all tables" (seed: u64) {
   var rng = random.new(seed)
-  quantities = random_numbers(edit rng, 3, below: 30)
-  ratios = random_numbers(edit rng, 3, below: 6) + [1]
+  (quantities, ratios) = random_order(edit rng, exactly(3, below: [30]), exactly(3, below: [6]))
   old_cells = old_table_of(quantities, ratios)
   tables = model_tables(quantities, ratios)
   costs = tables.map(cells => model_cost(quantities, ratios, old_cells, cells))
@@ -218,22 +214,26 @@ test "the search for a better table agrees with the list of all tables" (seed: u
 
 test "a larger order gets the best of its balanced tables" (seed: u64) {
   var rng = random.new(seed)
-  color_count = 1 + rng.below(40)
-  size_count = rng.below(20)
-  largest = [3, 30, 100_000][rng.below(3)]
-  quantities = random_numbers(edit rng, color_count, below: largest)
-  ratios = random_numbers(edit rng, size_count, below: largest) + [1]
+  largest = pick(edit rng, [3, 30, 100_000])
+  (quantities, ratios) =
+    random_order(edit rng, between(1, 40, below: [largest]), between(0, 19, below: [largest]))
   old_cells = old_table_of(quantities, ratios)
   cells = mended(quantities, ratios, old_cells)
   expect model_balances(quantities, ratios, cells)
   expect not model_can_improve(quantities, ratios, old_cells, cells)
 }
 
+fn rounded_at_random(edit rng: random.Rng, quantities: [Int], ratios: [Int]) -> Table {
+  quantities.map(quantity => List.filled_by(ratios.size, size => {
+    Pieces(pick(edit rng, model_roundings(quantity, ratios, size)))
+  }))
+}
+
 // With the real module, a changed cell always ends up at least half a piece from its share.
 test "a larger old table that's rounded at random gets the best table too" (seed: u64) {
   var rng = random.new(seed)
-  quantities = random_numbers(edit rng, 12, below: 1000)
-  ratios = random_numbers(edit rng, 11, below: 100) + [1]
+  (quantities, ratios) =
+    random_order(edit rng, exactly(12, below: [1000]), exactly(11, below: [100]))
   old_cells = rounded_at_random(edit rng, quantities, ratios)
   cells = mended(quantities, ratios, old_cells)
   expect model_balances(quantities, ratios, cells)
@@ -313,26 +313,18 @@ test "every small order gets the best of its tables with the fewest gaps" {
   }
 }
 
-fn rounded_at_random(edit rng: random.Rng, quantities: [Int], ratios: [Int]) -> Table {
-  quantities.map(quantity => List.filled_by(ratios.size, size => {
-    roundings = model_roundings(quantity, ratios, size)
-    Pieces(roundings[rng.below(roundings.size)])
-  }))
-}
-
 test "an old table that's rounded at random gets the fewest gaps too" (seed: u64) {
   var rng = random.new(seed)
-  quantities = random_numbers(edit rng, 3, below: 25)
-  ratios = random_numbers(edit rng, 2, below: 4) + random_numbers(edit rng, 1, below: 30) + [17]
+  last_ratios = [rng.below(30), 17]
+  (quantities, ratios) =
+    random_order(edit rng, exactly(3, below: [25]), exactly(2, below: [4]), last_ratios)
   expect_fullest_table(quantities, ratios, rounded_at_random(edit rng, quantities, ratios))
 }
 
 test "a larger order gets the best of its tables with the fewest gaps" (seed: u64) {
   var rng = random.new(seed)
-  color_count = 1 + rng.below(40)
-  size_count = rng.below(20)
-  quantities = List.filled_by(color_count, _ => rng.below([10, 100, 1000][rng.below(3)]))
-  ratios = List.filled_by(size_count, _ => rng.below([4, 60][rng.below(2)])) + [1]
+  (quantities, ratios) =
+    random_order(edit rng, between(1, 40, below: [10, 100, 1000]), between(0, 19, below: [4, 60]))
   old_cells = old_table_of(quantities, ratios)
   if model_balances(quantities, ratios, old_cells) { return }
   cells = mended(quantities, ratios, old_cells, every_size: true)

@@ -1,5 +1,5 @@
 import random
-import ./helpers { order_of }
+import ./helpers { between, order_of, pick, random_order }
 import ./rules { is_balanced }
 
 // Splitting each color by itself would give every odd piece to the second size.
@@ -19,8 +19,9 @@ test "the largest numbers, and none at all, get a table" {
 
 test "a random order gets a table" (seed: u64) {
   var rng = random.new(seed)
-  largest = [3, 30, 100_000][rng.below(3)]
-  quantities = List.filled_by(1 + rng.below(20), _ => rng.below(largest))
-  order = order_of(quantities, List.filled_by(rng.below(10), _ => rng.below(largest)) + [1])
+  largest = pick(edit rng, [3, 30, 100_000])
+  (quantities, ratios) =
+    random_order(edit rng, between(1, 20, below: [largest]), between(0, 9, below: [largest]))
+  order = order_of(quantities, ratios)
   expect is_balanced(order, balanced_table(order))
 }

@@ -1,5 +1,6 @@
 import random
 import ./comparison { Comparison }
+import ./helpers { pick }
 import ./order { Order }
 import ./packing { Packing, PackingList }
 import ./report
@@ -83,7 +84,7 @@ test "a name is printed just where a plain one would be, and marked if it's righ
   var rng = random.new(seed)
   var names = List<Text>(), stand_ins = List<Text>(), shown = List<Text>()
   for at, symbol in ["#", "$", "&", "*", "+", "="] {
-    var parts = List.filled_by(rng.below(4), _ => name_parts[rng.below(name_parts.size)])
+    var parts = List.filled_by(rng.below(4), _ => pick(edit rng, name_parts))
     parts.insert(rng.below(parts.size + 1), NamePart { typed: "{at}", printed: "{at}" })
     printed = parts.map(part => part.printed).join("")
     mark = if parts.any(part => part.is_right_to_left) { "\u{200e}" } else { "" }

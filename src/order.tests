@@ -1,4 +1,5 @@
 import random
+import ./helpers { pick }
 
 const header = "kind,name,amount\n"
 
@@ -193,8 +194,6 @@ const letters: List<List<Text>> = [
 
 const gaps: List<Text> = [" ", "  ", "\t", "\n", "\u{a0}", "\u{3000}", " \u{200b} "]
 const unseen: List<Text> = ["", "", "", "\u{ad}", "\u{200b}", "\u{200e}", "\u{2060}", "\u{feff}"]
-
-fn pick(edit rng: random.Rng, choices: [Text]) -> Text { choices[rng.below(choices.size)] }
 
 // A name is a list of words, and a word is a list of rows of `letters`.
 fn random_name(edit rng: random.Rng) -> List<List<Int>> {

@@ -1,6 +1,6 @@
 import random
 import ./comparison { Comparison }
-import ./helpers { model_section, order_of }
+import ./helpers { between, model_section, order_of, pick, random_order }
 import ./packing { Method, PackTooLarge, Packing }
 import ./report
 
@@ -122,10 +122,11 @@ fn model_packing_list(cells: [List<Int>], ratios: [Int], packing: Packing) -> Te
 
 test "the report ends with a plain model's packing list" (seed: u64) {
   var rng = random.new(seed)
-  largest = [4, 30, 200][rng.below(3)]
-  quantities = List.filled_by(1 + rng.below(6), _ => rng.below(largest))
+  largest = pick(edit rng, [4, 30, 200])
+  colors = between(1, 6, below: [largest])
+  (quantities, parts) = random_order(edit rng, colors, between(1, 5, below: [4]), last_ratios: [])
   factor = 1 + rng.below(6)
-  ratios = List.filled_by(1 + rng.below(5), _ => factor * rng.below(4))
+  ratios = parts.map(part => factor * part)
   if ratios.sum() == 0 { return }
 
   order = order_of(quantities, ratios)

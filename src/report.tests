@@ -1,7 +1,7 @@
 import random
 import unicode
 import ./factory { Factory, Percent }
-import ./helpers { model_section, order_of }
+import ./helpers { between, model_section, order_of, pick, random_order }
 import ./pieces { Pieces }
 
 // Each old row is 2 and 1, so the sizes get 12 and 6 where their shares are 10.8 and 7.2.
@@ -162,9 +162,9 @@ fn expect_whole_report(quantities: [Int], ratios: [Int], percent: u8, old_cells:
 
 test "the whole report matches a plain model" (seed: u64, percent: u8) {
   var rng = random.new(seed)
-  largest = [4, 30, 100_000][rng.below(3)]
-  quantities = List.filled_by(1 + rng.below(12), _ => rng.below(largest))
-  ratios = List.filled_by(rng.below(10), _ => rng.below(4)) + [1]
+  largest = pick(edit rng, [4, 30, 100_000])
+  (quantities, ratios) =
+    random_order(edit rng, between(1, 12, below: [largest]), between(0, 9, below: [4]))
   parts = ratios.sum()
   nearest =
     quantities.map(pieces => ratios.map(ratio => (2 * pieces * ratio + parts) / (2 * parts)))
@@ -173,8 +173,8 @@ test "the whole report matches a plain model" (seed: u64, percent: u8) {
 
 test "the report is right however far off the old table is" (seed: u64, percent: u8) {
   var rng = random.new(seed)
-  quantities = List.filled_by(1 + rng.below(5), _ => rng.below(2000))
-  ratios = List.filled_by(rng.below(5), _ => rng.below(4)) + [1]
+  (quantities, ratios) =
+    random_order(edit rng, between(1, 5, below: [2000]), between(0, 4, below: [4]))
   old_cells = quantities.map(_ => ratios.map(_ => rng.below(1000)))
   Factory.breakdown.answer_next(old_cells.map(row => row.map(cell => Pieces(cell))))
   expect_whole_report(quantities, ratios, percent, old_cells)
