@@ -192,7 +192,7 @@ const letters: List<List<Text>> = [
   ["2"],
 ]
 
-const gaps: List<Text> = [" ", "  ", "\t", "\n", "\u{a0}", "\u{3000}", " \u{200b} "]
+const word_spaces: List<Text> = [" ", "  ", "\t", "\n", "\u{a0}", "\u{3000}", " \u{200b} "]
 const unseen: List<Text> = ["", "", "", "\u{ad}", "\u{200b}", "\u{200e}", "\u{2060}", "\u{feff}"]
 
 // A name is a list of words, and a word is a list of rows of `letters`.
@@ -203,13 +203,16 @@ fn random_name(edit rng: random.Rng) -> List<List<Int>> {
 fn typed(edit rng: random.Rng, name: [List<Int>]) -> Text {
   var text = pick(edit rng, unseen)
   for at, word in name {
-    if at > 0 or rng.below(2) == 0 { text.add(pick(edit rng, gaps)) }
+    if at > 0 or rng.below(2) == 0 { text.add(pick(edit rng, word_spaces)) }
     for letter in word {
       text.add(pick(edit rng, letters[letter]) + pick(edit rng, unseen))
     }
   }
 
-  if rng.below(2) == 0 { text.add(pick(edit rng, gaps) + pick(edit rng, unseen)) }
+  if rng.below(2) == 0 {
+    text.add(pick(edit rng, word_spaces) + pick(edit rng, unseen))
+  }
+
   text
 }
 
@@ -256,7 +259,7 @@ test "every letter in Unicode is the same name as its capital" {
 fn retyped(edit rng: random.Rng, name: Str) -> Text {
   var text = pick(edit rng, unseen)
   for char in " {name} ".chars {
-    ways: List<Text> = if char == ' ' { gaps } else { ["{char}", unicode.upper("{char}")] }
+    ways: List<Text> = if char == ' ' { word_spaces } else { ["{char}", unicode.upper("{char}")] }
     text.add(pick(edit rng, ways) + pick(edit rng, unseen))
   }
 
